@@ -1,0 +1,20 @@
+# Notes
+
+## Open questions
+- The spec doesn't say how tall the tower is. It has 48 floors unless asked otherwise, and may have
+  from 10 to 102, the heights of the first skyscraper and of the tallest of the clerk's day.
+- Is the chestnut seller's story owed in every book, or is it an example? The spec also says that
+  consequences come from the simulated street, so it isn't forced. The street is laid out to make
+  it very likely, and a tower that's too short tops out before the nephew has made his name.
+- The spec doesn't say what "mattered most" means. Here it's the rivet with the most entries that
+  follow from it, directly or through other entries. Of two that tie, the earlier wins.
+
+## Rules that must always hold
+1. The books balance: rivets heated equal rivets driven, rejected and dropped.
+2. Every dropped rivet is followed down, with its wind, its seconds of fall and its heat on arrival.
+3. A higher drop takes longer to land, and as long as a real rivet would.
+4. Nothing happens in the street without a rivet behind it, and an entry that cites a rivet cites
+   an earlier one, and agrees with its record.
+5. Nobody is ever hurt.
+6. No rivet mattered more than the one that the audit names.
+7. The same seed and height give the same book.
