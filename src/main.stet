@@ -1,6 +1,25 @@
-// Prints how long a rivet takes to fall from each floor.
-import ./fall
+// The command: raises a tower, and prints or saves the clerk's daybook.
+import cli
+import io
+import ./daybook
+import ./site
 
-fn main() {
-  for floor in 1..=fall.tallest { Console.print("{floor} {fall.seconds(floor).to_fixed(2)}") }
+// Raises a skyscraper, and writes the daybook of the clerk who follows each dropped rivet down.
+data Options {
+  seed: Int = 1927,  // the job's number, which decides the street, the weather and the misses
+  floors: site.Floors = 48,  // the tower's height
+  out: cli.File?,  // save the text to this file instead of printing it
+}
+
+Options is cli.Cli { out as "-o --out" }
+
+fn main() -> u8 {
+  options = cli.read<Options>("rivets") catch e { return cli.report(e) }
+  finished = site.raise(site.Plan { seed: options.seed, floors: options.floors })
+  text = daybook.write(finished)
+  io.save_or_print(options.out?.path(), add => add(text)) catch e {
+    return io.report(1, "rivets: {e}")
+  }
+
+  0
 }

@@ -1,6 +1,8 @@
 #!/bin/sh
-# Tests the built program, $PROGRAM. It runs in an empty folder.
+# Runs the built program, $PROGRAM, on the tallest tower. It starts in an empty folder.
 set -eu
 
-"$PROGRAM" > out
-grep -q '^1 0.86$' out
+"$PROGRAM" --floors 102 > printed
+"$PROGRAM" --floors 102 --out saved
+cmp printed saved
+test "$(grep -c '^Heated ' printed)" = 102

@@ -1,0 +1,71 @@
+// Writes out the clerk's daybook, floor by floor.
+import ./almanac
+import ./fall { Floor }
+import ./gang { Drop }
+import ./ledger { Tally }
+import ./prose { Page }
+import ./site { Site }
+
+pub fn write(site: Site) -> Text {
+  var page = Page.new()
+  write_title(edit page, site.plan)
+  for floor in 1..=site.plan.floors { write_floor(edit page, site, floor) }
+  page.text()
+}
+
+fn write_title(edit page: Page, plan: site.Plan) {
+  page.centered([
+    "EVERY RIVET ACCOUNTED FOR",
+    "being the daybook of Ambrose Tidd, site clerk,",
+    "at the raising of the Consolidated Button Building, Marl Street",
+    "Job {plan.seed}, of {plan.floors} floors",
+  ])
+  page.paragraph("""
+    I am engaged to count rivets. Sorensen heats them and throws them, Doyle or Lahache catches them
+    in a tin can, Big Walter bucks them up and Little Walter drives them. A rivet so treated is
+    explained. A rivet that is burnt, or cold, or loose is rejected, and is explained also. The
+    Company's form has a third column, headed Other, and I am told that most clerks put a dash in
+    it. I have bought a stopwatch, a wind gauge and a whistle.
+    """)
+}
+
+fn write_floor(edit page: Page, site: Site, floor: Floor) {
+  page.heading("The {prose.ordinal(floor)} floor, {fall.height(floor)} feet", "=")
+  page.paragraph(forge_note(floor))
+  first = almanac.first_day(floor)
+  for day in first..first + almanac.days_per_floor { write_day(edit page, site, day) }
+  page.lines([balance(site.ledger.tally_of(floor))])
+}
+
+fn forge_note(floor: Floor) -> Text {
+  below = floor - gang.forge_floor(floor)
+  throws = "Throws of up to {gang.longest_throw(floor)} feet."
+  if floor == 1 { return "Forge lit. {throws}" }
+  if below == 0 { return "Forge hoisted to the work, and about time. {throws}" }
+  "Forge {prose.counted(below, "floor", "floors")} below the work. {throws}"
+}
+
+fn write_day(edit page: Page, site: Site, day: Size) {
+  drops = site.drops.filter(drop => drop.day == day)
+  if drops.is_empty() { return }
+
+  weather = almanac.weather(site.plan.seed, day)
+  page.lines(["{prose.full_date(day)}. {prose.capitalized(weather.sky.name)}, {weather.air}°F."])
+  for drop in drops { page.lines(record(drop)) }
+}
+
+fn record(drop: Drop) -> List<Text> {
+  lodged = if drop.lodged > 0 { " Lay {drop.lodged} s on a beam." } else { "" }
+  seconds = fall.seconds(drop.floor).to_fixed(2)
+  [
+    "  | {prose.rivet(drop.number)}, {prose.clock(drop.minute)} "
+      + "Thrown {drop.throw} ft to {drop.catcher.title}.{lodged}",
+    "  | Fell {fall.height(drop.floor)} ft in {seconds} s, {prose.wind(drop.wind)}. "
+      + "Arrived at {drop.heat.with_commas()}°F, {fall.glow(drop.heat)}.",
+  ]
+}
+
+fn balance(tally: Tally) -> Text {
+  "Heated {tally.heated.with_commas()} = driven {tally.driven.with_commas()}"
+    + " + rejected {tally.rejected.with_commas()} + dropped {tally.dropped.with_commas()}."
+}

@@ -1,0 +1,27 @@
+// These tests run the real main on a simulated machine.
+import server/scenarios { CommandResult, read_file, run_command }
+
+fn with_tool(scene: fn()) { scenarios.run(main, autostart: false, scene) }
+
+test "the daybook is printed, or saved" with scenarios {
+  with_tool(() => {
+    printed = run_command("--seed -3 --floors 10")
+    expect printed.exit_code == 0 and printed.stdout.contains("Job -3, of 10 floors")
+    expect run_command("--seed -3 --floors 10 --out book.txt") == CommandResult {}
+    expect read_file("book.txt") == printed.stdout
+  })
+}
+
+test "a height out of range is refused" with scenarios {
+  with_tool(() => {
+    refused = run_command("--floors {each(9, 103)}")
+    expect refused.exit_code == 2 and refused.stdout == "" and refused.stderr.contains("--floors")
+  })
+}
+
+test "a file that can't be saved is reported" with scenarios {
+  with_tool(() => {
+    failed = run_command("--floors 10 --out nowhere/book.txt")
+    expect failed.exit_code == 1 and failed.stderr.contains("no such file or folder")
+  })
+}

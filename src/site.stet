@@ -1,0 +1,33 @@
+// Runs the whole job, a day at a time, from the first floor to topping out.
+import ./almanac
+import ./fall
+import ./gang { Drop, Shift }
+import ./ledger { Ledger }
+
+pub type Floors = Int where 10 <= it <= fall.tallest
+
+pub data Plan { seed: Int, floors: Floors }
+
+pub fn Plan.days(self) -> Size { @floors * almanac.days_per_floor }
+
+pub type Site {
+  pub readonly plan: Plan,
+  pub readonly ledger: Ledger,
+  pub readonly drops: List<Drop>,
+}
+
+pub fn raise(plan: Plan) -> Site {
+  var site = Site { plan, ledger: Ledger.new(), drops: [] }
+  for day in 0..plan.days() {
+    shift = Shift { day, weather: almanac.weather(plan.seed, day), hands: gang.old_hands() }
+    for minute in shift.heats() { site.heat_rivet(shift, minute) }
+  }
+
+  site
+}
+
+fn Site.heat_rivet(edit self, shift: Shift, minute: Size) {
+  outcome = shift.work(@plan.seed, @ledger.next_number(), minute)
+  @ledger.enter(outcome.rivet)
+  if outcome.drop is some(drop) { @drops.push(drop) }
+}
