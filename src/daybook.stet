@@ -1,10 +1,11 @@
 // Writes out the clerk's daybook, floor by floor.
 import ./almanac
 import ./fall { Floor }
-import ./gang { Drop }
+import ./gang
 import ./ledger { Tally }
 import ./prose { Page }
 import ./site { Site }
+import ./street { Landing, Street }
 
 pub fn write(site: Site) -> Text {
   var page = Page.new()
@@ -46,15 +47,16 @@ fn forge_note(floor: Floor) -> Text {
 }
 
 fn write_day(edit page: Page, site: Site, day: Size) {
-  drops = site.drops.filter(drop => drop.day == day)
-  if drops.is_empty() { return }
+  landings = site.landings.filter(landing => landing.drop.day == day)
+  if landings.is_empty() { return }
 
   weather = almanac.weather(site.plan.seed, day)
   page.lines(["{prose.full_date(day)}. {prose.capitalized(weather.sky.name)}, {weather.air}°F."])
-  for drop in drops { page.lines(record(drop)) }
+  for landing in landings { page.lines(record(site.street, landing)) }
 }
 
-fn record(drop: Drop) -> List<Text> {
+fn record(street: Street, landing: Landing) -> List<Text> {
+  drop = landing.drop
   lodged = if drop.lodged > 0 { " Lay {drop.lodged} s on a beam." } else { "" }
   seconds = fall.seconds(drop.floor).to_fixed(2)
   [
@@ -62,7 +64,19 @@ fn record(drop: Drop) -> List<Text> {
       + "Thrown {drop.throw} ft to {drop.catcher.title}.{lodged}",
     "  | Fell {fall.height(drop.floor)} ft in {seconds} s, {prose.wind(drop.wind)}. "
       + "Arrived at {drop.heat.with_commas()}°F, {fall.glow(drop.heat)}.",
+    "  | {whereabouts(street, landing)}. Nearest soul {landing.clearance.feet} ft.",
   ]
+}
+
+fn whereabouts(street: Street, landing: Landing) -> Text {
+  lot = landing.lot
+    else return "Past the {if landing.target is :river { "west" } else { "east" }} end"
+  front = street.fronts[lot].title
+  match landing.drop.lane {
+    :frontage => "At {front}"
+    :curb => "On the curb by {front}"
+    :roadway => "In the road by {front}"
+  }
 }
 
 fn balance(tally: Tally) -> Text {

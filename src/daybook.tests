@@ -53,6 +53,13 @@ test "in the printed records, higher drops take longer" {
   }
 }
 
+test "every record says how near it came, and it's never within four feet" {
+  text = book(each(0..4))
+  clearances = text.lines().filter_map(line => line.cut_text("Nearest soul ").1)
+  expect clearances.size == printed_records(text).size
+  expect clearances.all(clearance => figures(clearance)[0] >= 4)
+}
+
 test "the seed decides the book" {
   expect book(1, 12) == book(1, 12)
   expect printed_records(book(1, 12)) != printed_records(book(2, 12))

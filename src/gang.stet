@@ -33,7 +33,7 @@ pub fn old_hands() -> List<Hand> {
 
 fn chance_of_miss(throw: Int, wind: Int, hand: Hand) -> F64 {
   if throw <= safe_throw { return 0.0 }
-  0.00055 * F64(throw - safe_throw).sqrt() * (1.0 + F64(wind.abs()) / 30.0) * hand.clumsiness
+  0.0007 * F64(throw - safe_throw).sqrt() * (1.0 + F64(wind.abs()) / 30.0) * hand.clumsiness
 }
 
 // How far across the street a rivet comes down.

@@ -2,10 +2,11 @@
 // changing one rivet's story doesn't reshuffle the others.
 import random
 
-pub type Occasion = day(Int) | rivet(Int)
+pub type Occasion = survey | day(Int) | rivet(Int)
 
 pub fn of(seed: Int, occasion: Occasion) -> random.Rng {
   random.stream(seed, match occasion {
+    :survey => 0
     :day(day) => 2 * day + 1
     :rivet(number) => 2 * number
   })

@@ -1,8 +1,9 @@
 // Runs the whole job, a day at a time, from the first floor to topping out.
 import ./almanac
 import ./fall
-import ./gang { Drop, Shift }
+import ./gang { Shift }
 import ./ledger { Ledger }
+import ./street { Landing, Street }
 
 pub type Floors = Int where 10 <= it <= fall.tallest
 
@@ -13,11 +14,12 @@ pub fn Plan.days(self) -> Size { @floors * almanac.days_per_floor }
 pub type Site {
   pub readonly plan: Plan,
   pub readonly ledger: Ledger,
-  pub readonly drops: List<Drop>,
+  pub readonly street: Street,
+  pub readonly landings: List<Landing>,
 }
 
 pub fn raise(plan: Plan) -> Site {
-  var site = Site { plan, ledger: Ledger.new(), drops: [] }
+  var site = Site { plan, ledger: Ledger.new(), street: Street.new(plan.seed), landings: [] }
   for day in 0..plan.days() {
     shift = Shift { day, weather: almanac.weather(plan.seed, day), hands: gang.old_hands() }
     for minute in shift.heats() { site.heat_rivet(shift, minute) }
@@ -29,5 +31,5 @@ pub fn raise(plan: Plan) -> Site {
 fn Site.heat_rivet(edit self, shift: Shift, minute: Size) {
   outcome = shift.work(@plan.seed, @ledger.next_number(), minute)
   @ledger.enter(outcome.rivet)
-  if outcome.drop is some(drop) { @drops.push(drop) }
+  if outcome.drop is some(drop) { @landings.push(@street.receive(drop)) }
 }

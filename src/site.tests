@@ -1,7 +1,8 @@
 test "the drops are exactly the rivets that the ledger calls dropped" {
   site = raise(Plan { seed: each(1, 2), floors: 18 })
-  expect site.drops.size == site.ledger.total().dropped and site.drops.size > 10
-  for drop in site.drops {
+  drops = site.landings.map(landing => landing.drop)
+  expect drops.size == site.ledger.total().dropped and drops.size > 10
+  for drop in drops {
     expect site.ledger.find(drop.number) == ledger.Rivet {
       day: drop.day,
       minute: drop.minute,
