@@ -1,8 +1,11 @@
 // Writes out the clerk's daybook, floor by floor.
 import ./almanac
+import ./citing
 import ./fall { Floor }
 import ./gang
+import ./history { EntryId }
 import ./ledger { Tally }
+import ./moves
 import ./prose { Page }
 import ./site { Site }
 import ./street { Landing, Street }
@@ -47,12 +50,25 @@ fn forge_note(floor: Floor) -> Text {
 }
 
 fn write_day(edit page: Page, site: Site, day: Size) {
-  landings = site.landings.filter(landing => landing.drop.day == day)
-  if landings.is_empty() { return }
+  entries = site.neighborhood.history.entries
+  first = entries.find_where(entry => entry.day == day) else return
 
   weather = almanac.weather(site.plan.seed, day)
   page.lines(["{prose.full_date(day)}. {prose.capitalized(weather.sky.name)}, {weather.air}°F."])
-  for landing in landings { page.lines(record(site.street, landing)) }
+  for id in first..entries.size {
+    if entries[id].day == day { write_entry(edit page, site, id) }
+  }
+}
+
+fn write_entry(edit page: Page, site: Site, id: EntryId) {
+  street = site.neighborhood.street
+  history = site.neighborhood.history
+  account = match history.entries[id].event {
+    :landed(landing) => return page.lines(record(street, landing))
+    :moved(move) => moves.describe(street, history, id, move)
+  }
+
+  page.paragraph("{account} {citing.charge(history, id) else ""}", indent: 2)
 }
 
 fn record(street: Street, landing: Landing) -> List<Text> {

@@ -9,11 +9,12 @@ fn figures(text: Str) -> List<Int> {
 }
 
 // A dropped rivet, as its record in the book has it.
-data Printed { number: Int, floor: Int, feet: Int, hundredths: Int, heat: Int }
+data Printed { number: Int, floor: Int, feet: Int, hundredths: Int, heat: Int, date: Text }
 
 fn printed_records(text: Str) -> List<Printed> {
-  var records = List<Printed>(), floor = 0, number = 0
+  var records = List<Printed>(), floor = 0, number = 0, date = ""
   for line in text.lines() {
+    if line.ends_with("°F.") and not line.starts_with(" ") { date = line }
     if line.starts_with("THE ") and line.contains(" FLOOR, ") { floor = figures(line)[0] }
     if line.starts_with("  | No. ") { number = figures(line)[0] }
     if line.starts_with("  | Fell ") {
@@ -25,6 +26,7 @@ fn printed_records(text: Str) -> List<Printed> {
         feet: found[0],
         hundredths: found[1],
         heat: found[found.size - 1],
+        date,
       })
     }
   }
@@ -58,6 +60,37 @@ test "every record says how near it came, and it's never within four feet" {
   clearances = text.lines().filter_map(line => line.cut_text("Nearest soul ").1)
   expect clearances.size == printed_records(text).size
   expect clearances.all(clearance => figures(clearance)[0] >= 4)
+}
+
+// Checks every "No. 4,112 (…)" against the records above it, and returns how many there were.
+fn check_citations(text: Str) -> Int {
+  records = printed_records(text)
+  var recorded = Set<Int>(), checked = 0
+  words = text.words().list()
+  for at, word in words {
+    if word != "No." { continue }
+    number = figures(words[at + 1])[0]
+    if words[at - 1] == "|" { recorded.add(number) }
+    if not words[at + 2].starts_with("(") { continue }
+
+    expect recorded.has(number)
+    record = records.first_where(record => record.number == number) else panic("it's recorded")
+    figure = figures(words[at + 2])[0]
+    match words[at + 3].cut(')').0 {
+      "floor" => expect figure == record.floor
+      "seconds" => expect figure == record.hundredths
+      "degrees" => expect figure == record.heat
+      month => expect record.date.contains(" {figure} {month} ")
+    }
+
+    checked += 1
+  }
+
+  checked
+}
+
+test "a citation agrees with the record of an earlier rivet" {
+  expect List.filled_by(8, seed => check_citations(book(seed))).sum() > 10
 }
 
 test "the seed decides the book" {

@@ -3,7 +3,7 @@ import ./almanac
 import ./fall
 import ./gang { Shift }
 import ./ledger { Ledger }
-import ./street { Landing, Street }
+import ./neighborhood { Neighborhood }
 
 pub type Floors = Int where 10 <= it <= fall.tallest
 
@@ -14,12 +14,11 @@ pub fn Plan.days(self) -> Size { @floors * almanac.days_per_floor }
 pub type Site {
   pub readonly plan: Plan,
   pub readonly ledger: Ledger,
-  pub readonly street: Street,
-  pub readonly landings: List<Landing>,
+  pub readonly neighborhood: Neighborhood,
 }
 
 pub fn raise(plan: Plan) -> Site {
-  var site = Site { plan, ledger: Ledger.new(), street: Street.new(plan.seed), landings: [] }
+  var site = Site { plan, ledger: Ledger.new(), neighborhood: Neighborhood.new(plan.seed) }
   for day in 0..plan.days() {
     shift = Shift { day, weather: almanac.weather(plan.seed, day), hands: gang.old_hands() }
     for minute in shift.heats() { site.heat_rivet(shift, minute) }
@@ -31,5 +30,5 @@ pub fn raise(plan: Plan) -> Site {
 fn Site.heat_rivet(edit self, shift: Shift, minute: Size) {
   outcome = shift.work(@plan.seed, @ledger.next_number(), minute)
   @ledger.enter(outcome.rivet)
-  if outcome.drop is some(drop) { @landings.push(@street.receive(drop)) }
+  if outcome.drop is some(drop) { @neighborhood.receive(drop) }
 }

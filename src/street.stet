@@ -49,6 +49,21 @@ pub fn Street.pitch(self, vendor: Vendor) -> Lot? {
   lot
 }
 
+pub fn Street.pitches(self) -> List<(Vendor, Lot)> {
+  Vendor.all.filter_map(vendor => (vendor, try @pitch(vendor)))
+}
+
+pub fn Street.free_pitches(self) -> List<Lot> {
+  var free = List<Lot>()
+  for lot, holder in @curb {
+    if holder is none { free.push(lot) }
+  }
+
+  free
+}
+
+pub fn Street.swap_pitches(edit self, a: Lot, b: Lot) { @curb.swap(a, b) }
+
 // A dropped rivet, and what it found at the bottom.
 pub data Landing { drop: Drop, lot: Lot?, target: Target, clearance: Clearance }
 

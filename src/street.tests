@@ -1,20 +1,4 @@
-// A rivet that falls straight down, so many feet east of the tower's middle.
-fn plumb(east: Int, lane: Lane) -> Drop {
-  Drop {
-    number: 1,
-    day: 8,
-    minute: 600,
-    floor: 3,
-    catcher: :doyle,
-    throw: 40,
-    wind: 0,
-    lodged: 0,
-    start: F64(east),
-    speed: 0.0,
-    lane,
-    heat: 1700,
-  }
-}
+import ./fixtures { plumb }
 
 test "everybody has a place, and the site is in the middle" (seed: Int) {
   street = Street.new(seed)

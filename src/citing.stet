@@ -1,0 +1,41 @@
+// How the clerk cites an earlier rivet. Every figure is read from that rivet's own record.
+import ./fall
+import ./gang { Drop }
+import ./history { EntryId, History }
+import ./prose
+
+// Names a rivet with one of its particulars. `turn` picks which, so that the clerk doesn't drone.
+pub fn citation(drop: Drop, turn: Int) -> Text {
+  particular = match turn % 4 {
+    0 => "{prose.ordinal(drop.floor)} floor"
+    1 => "{fall.seconds(drop.floor).to_fixed(2)} seconds"
+    2 => "{drop.heat.with_commas()} degrees"
+    else => prose.day_and_month(drop.day)
+  }
+
+  "{prose.rivet(drop.number)} ({particular})"
+}
+
+// Whether an entry follows straight on from the one above it, so that its main cause is plain.
+fn is_sequel(history: History, id: EntryId) -> Bool {
+  entry = history.entries[id]
+  entry.causes[0] == id - 1 and history.entries[id - 1].day == entry.day
+}
+
+// The sentence that charges an entry to the rivets behind it, unless the page already makes it
+// plain.
+pub fn charge(history: History, id: EntryId) -> Text? {
+  var sources = List<EntryId>()
+  for cause in history.entries[id].causes { sources.push_unique(history.source(cause)) }
+  if is_sequel(history, id) { _ = sources.remove(0) }
+  if sources.is_empty() { return none }
+
+  rivets = prose.listed(sources.map(source => citation(history.rivet_behind(source).drop, id)))
+  openings: [Str; 3] = if is_sequel(history, id) {
+    ["Charged in part to", "None of which would have happened but for", "See also"]
+  } else {
+    ["Charged to", "I carry this to the account of", "All this proceeds from"]
+  }
+
+  "{openings[id % openings.size]} {rivets}."
+}

@@ -1,0 +1,67 @@
+// Everything that happens in the street, in order, each entry with the earlier ones that caused it.
+import ./cast { Vendor }
+import ./street { Landing, Lot }
+
+// An entry's position in the history.
+pub type EntryId = Size
+
+pub type Motive = fright | hope
+
+pub data Move { vendor: Vendor, from: Lot, to: Lot, motive: Motive }
+
+pub type Event = landed(Landing) | moved(Move)
+
+pub data Entry { day: Size, event: Event, causes: List<EntryId> }
+
+pub type History { pub readonly entries: List<Entry> }
+  // A cause comes before its effect.
+  claim every id, entry in @entries {
+    every cause in entry.causes { cause < id }
+  }
+  // A falling rivet is the only thing that happens by itself.
+  claim every entry in @entries { entry.causes.is_empty() == (entry.event is :landed(_)) }
+
+pub fn History.new() -> History { History { entries: [] } }
+
+// This is the only way to change a history, so a record never changes once it's written.
+pub fn History.add(edit self, entry: Entry) -> EntryId {
+  require entry.causes.all(cause => cause < @entries.size)
+  require entry.causes.is_empty() == (entry.event is :landed(_))
+  claim identical(@entries, old @entries + [entry]) and result == (old @entries).size
+
+  @entries.push(entry)
+  @entries.size - 1
+}
+
+// The landing that an entry goes back to, by way of each entry's first cause.
+pub fn History.source(self, id: EntryId) -> EntryId {
+  require id < @entries.size
+  claim terminates
+  claim result <= id and @entries[result].event is :landed(_)
+
+  var at = id
+  while @entries[at].causes.first() is some(cause) {
+    invariant at <= id
+    decreases at
+
+    at = cause
+  }
+
+  at
+}
+
+// The record of the rivet that an entry goes back to.
+pub fn History.rivet_behind(self, id: EntryId) -> Landing {
+  :landed(landing) = @entries[@source(id)].event else panic("a source is a landing")
+  landing
+}
+
+pub fn History.landings(self) -> List<Landing> {
+  @entries.filter_map(entry => if entry.event is :landed(landing) { landing } else { none })
+}
+
+// The entry that put a vendor in his present pitch, unless he has always had it.
+pub fn History.last_move(self, vendor: Vendor) -> EntryId? {
+  id = try @entries.find_last_where(entry => entry.event is :moved(move) and move.vendor == vendor)
+  id
+}
