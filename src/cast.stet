@@ -43,6 +43,7 @@ pub const site_frontage: List<Premises> = [:hoarding, :gate, :hut]
 pub type Target =
   | vendor(Vendor)
   | premises(Premises)
+  | saucepan
   | bare_curb
   | roadway
   | river    // beyond the west end of the street

@@ -24,15 +24,17 @@ fn is_sequel(history: History, id: EntryId) -> Bool {
 
 // The sentence that charges an entry to the rivets behind it, unless the page already makes it
 // plain.
-pub fn charge(history: History, id: EntryId) -> Text? {
+pub fn charge(history: History, id: EntryId, account: Str) -> Text? {
   var sources = List<EntryId>()
   for cause in history.entries[id].causes { sources.push_unique(history.source(cause)) }
   if is_sequel(history, id) { _ = sources.remove(0) }
+  sources.retain(source => not account.contains(citation(history.rivet_behind(source).drop, id)))
   if sources.is_empty() { return none }
 
   rivets = prose.listed(sources.map(source => citation(history.rivet_behind(source).drop, id)))
-  openings: [Str; 3] = if is_sequel(history, id) {
-    ["Charged in part to", "None of which would have happened but for", "See also"]
+  is_shared = is_sequel(history, id) or account.contains("No. ")
+  openings: [Str; 3] = if is_shared {
+    ["Charged in part to", "Some of this is owing to", "See also"]
   } else {
     ["Charged to", "I carry this to the account of", "All this proceeds from"]
   }

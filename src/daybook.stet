@@ -9,6 +9,7 @@ import ./moves
 import ./prose { Page }
 import ./site { Site }
 import ./street { Landing, Street }
+import ./telling
 
 pub fn write(site: Site) -> Text {
   var page = Page.new()
@@ -66,9 +67,10 @@ fn write_entry(edit page: Page, site: Site, id: EntryId) {
   account = match history.entries[id].event {
     :landed(landing) => return page.lines(record(street, landing))
     :moved(move) => moves.describe(street, history, id, move)
+    :turned(turn) => telling.tell(site.ledger, history, id, turn)
   }
 
-  page.paragraph("{account} {citing.charge(history, id) else ""}", indent: 2)
+  page.paragraph("{account} {citing.charge(history, id, account) else ""}", indent: 2)
 }
 
 fn record(street: Street, landing: Landing) -> List<Text> {

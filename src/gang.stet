@@ -31,9 +31,13 @@ pub fn old_hands() -> List<Hand> {
   [Hand { catcher: :doyle, clumsiness: 1.15 }, Hand { catcher: :lahache, clumsiness: 0.85 }]
 }
 
+pub fn nephew(days_of_practice: Int) -> Hand {
+  Hand { catcher: :nico, clumsiness: 0.05 + 0.7 * (F64(-days_of_practice) / 16.0).exp() }
+}
+
 fn chance_of_miss(throw: Int, wind: Int, hand: Hand) -> F64 {
   if throw <= safe_throw { return 0.0 }
-  0.0007 * F64(throw - safe_throw).sqrt() * (1.0 + F64(wind.abs()) / 30.0) * hand.clumsiness
+  0.0009 * F64(throw - safe_throw).sqrt() * (1.0 + F64(wind.abs()) / 30.0) * hand.clumsiness
 }
 
 // How far across the street a rivet comes down.
@@ -120,7 +124,7 @@ pub fn Shift.work(self, seed: Int, number: Int, minute: Size) -> Outcome {
   Outcome { rivet, drop }
 }
 
-fn flight_seconds(throw: Int) -> F64 { F64(throw) / 40.0 }
+pub fn flight_seconds(throw: Int) -> F64 { F64(throw) / 40.0 }
 
 // A rivet that's been caught still has to be put in its hole while it's hot, and pass inspection.
 fn drive(edit rng: random.Rng, forge_heat: Int, throw: Int, weather: Weather) -> ledger.Fate {

@@ -1,15 +1,16 @@
 // Everything that happens in the street, in order, each entry with the earlier ones that caused it.
 import ./cast { Vendor }
 import ./street { Landing, Lot }
+import ./tale { Turn }
 
 // An entry's position in the history.
 pub type EntryId = Size
 
-pub type Motive = fright | hope
+pub type Motive = fright | hope | design | eviction
 
-pub data Move { vendor: Vendor, from: Lot, to: Lot, motive: Motive }
+pub data Move { vendor: Vendor, from: Lot?, to: Lot, motive: Motive }
 
-pub type Event = landed(Landing) | moved(Move)
+pub type Event = landed(Landing) | moved(Move) | turned(Turn)
 
 pub data Entry { day: Size, event: Event, causes: List<EntryId> }
 
@@ -65,3 +66,10 @@ pub fn History.last_move(self, vendor: Vendor) -> EntryId? {
   id = try @entries.find_last_where(entry => entry.event is :moved(move) and move.vendor == vendor)
   id
 }
+
+pub fn History.find(self, turn: Turn) -> EntryId? {
+  id = try @entries.find_where(entry => entry.event is :turned(other) and other == turn)
+  id
+}
+
+pub fn History.has(self, turn: Turn) -> Bool { @find(turn) is not none }

@@ -71,3 +71,20 @@ pub fn Ledger.total(self) -> Tally { tally(@rivets) }
 pub fn Ledger.tally_of(self, floor: Floor) -> Tally {
   tally(@rivets.filter(rivet => rivet.floor == floor))
 }
+
+// How a catcher has done.
+pub data Form { throws: Size, misses: Size }
+
+pub fn Ledger.form(self, catcher: Catcher, through_day: Int) -> Form {
+  his = @rivets.filter(rivet => rivet.catcher == catcher and rivet.day <= through_day)
+  Form { throws: his.size, misses: his.count(rivet => rivet.fate is :dropped) }
+}
+
+// Whether this catcher has missed a smaller share of his throws than each of the others.
+pub fn Ledger.is_best(self, catcher: Catcher, through_day: Int) -> Bool {
+  his = @form(catcher, through_day)
+  Catcher.all.all(rival => {
+    other = @form(rival, through_day)
+    rival == catcher or his.misses * other.throws < other.misses * his.throws
+  })
+}

@@ -20,3 +20,13 @@ test "rivets are numbered from 1" {
   expect sample().find(3)?.fate == :dropped
   expect sample().find(each(Int.min_value(), 0, 5)) is none
 }
+
+test "the best catcher misses the smallest share, and has to have caught something" {
+  var ledger = sample()
+  ledger.enter(Rivet { day: 1, minute: 480, floor: 2, catcher: :lahache, fate: :dropped })
+  expect ledger.form(:doyle, 1) == Form { throws: 4, misses: 1 }
+  expect not ledger.is_best(:nico, 1)
+
+  ledger.enter(Rivet { day: 2, minute: 480, floor: 2, catcher: :nico, fate: :driven })
+  expect ledger.is_best(:nico, 2) and not ledger.is_best(:doyle, 2) and not ledger.is_best(:nico, 1)
+}

@@ -4,13 +4,19 @@ import ./history { EntryId, History, Move }
 import ./street { Street }
 
 pub fn describe(street: Street, history: History, id: EntryId, move: Move) -> Text {
-  from = street.fronts[move.from].title
+  name = move.vendor.title
   to = street.fronts[move.to].title
+  from = street.fronts[move.from else return "{name} now has the pitch by {to}."].title
+  plainly = "{name} has moved from {from} to {to}."
+  if move.motive is :design { return plainly }
+  if move.motive is :eviction {
+    return "This turns out {name}, who has gone along to {to} with some remarks."
+  }
+
   times_before = history.entries[..id].count(entry => {
     entry.event is :moved(other) and other.vendor == move.vendor and other.motive == move.motive
   })
 
-  plainly = "{move.vendor.title} has moved from {from} to {to}."
   reason = reasons(move.vendor).get(times_before) else return plainly
   "{reason} {if id % 2 == 0 { "The new pitch is by {to}." } else { "Removed from {from} to {to}." }}"
 }

@@ -3,7 +3,9 @@
 import ./cast { Vendor }
 import ./gang { Drop }
 import ./history { Entry, EntryId, History, Motive, Move }
+import ./ledger { Ledger }
 import ./street { Landing, Lot, Street }
+import ./tale { Cue, Destination, Need, Tale }
 
 const days_to_settle = 24  // Hope alone won't shift a vendor who has moved more lately than this.
 const lots_in_sight = 4
@@ -14,10 +16,75 @@ pub fn Neighborhood.new(seed: Int) -> Neighborhood {
   Neighborhood { street: Street.new(seed), history: History.new() }
 }
 
-pub fn Neighborhood.receive(edit self, drop: Drop) {
-  landing = @street.receive(drop)
+pub fn Neighborhood.receive(edit self, drop: Drop, ledger: Ledger) {
+  is_saucepan_out = @history.has(:lucky_spot) and not @history.has(:saucepan)
+  landing = @street.receive(drop, is_saucepan_out)
   id = @history.add(Entry { day: drop.day, event: :landed(landing), causes: [] })
-  @follow_tempers(landing, @causes_of_strike(id, landing))
+  causes = @causes_of_strike(id, landing)
+  now = Circumstances { day: drop.day, heat: drop.heat, ledger }
+  if not @take_turn(:strike(landing.target), now, causes) { @follow_tempers(landing, causes) }
+}
+
+pub fn Neighborhood.end_day(edit self, day: Size, ledger: Ledger) {
+  _ = @take_turn(:evening, Circumstances { day, heat: none, ledger }, [])
+}
+
+// What a tale may depend on, besides the street and its history.
+data Circumstances { day: Size, heat: Int?, ledger: read Ledger }
+
+// Lets the first tale happen that can, and returns whether there was one.
+fn Neighborhood.take_turn(edit self, cue: Cue, now: Circumstances, causes: [EntryId]) -> Bool {
+  for tale in tale.all {
+    if tale.cue != cue or @history.has(tale.turn) { continue }
+    grounds = @grounds(tale, now, causes) else continue
+    id = @history.add(Entry { day: now.day, event: :turned(tale.turn), causes: grounds })
+    for effect in tale.effects {
+      match effect {
+        :moves(vendor, destination) => @move(now.day, vendor, @locate(destination), :design, [id])
+        :becomes(_, _) => {}  // This changes only what the clerk calls someone.
+      }
+    }
+
+    return true
+  }
+
+  false
+}
+
+// All the entries that would cause a tale, or none if it can't happen now.
+fn Neighborhood.grounds(self, tale: Tale, now: Circumstances, causes: [EntryId]) -> List<EntryId>? {
+  var grounds = copy causes
+  for need in tale.needs {
+    for cause in try @meet(need, now) { grounds.push_unique(cause) }
+  }
+
+  if grounds.is_empty() { none } else { grounds }
+}
+
+// The entries to thank for meeting a need, or none if it isn't met.
+fn Neighborhood.meet(self, need: Need, now: Circumstances) -> List<EntryId>? {
+  match need {
+    :after(turn, days) => {
+      id = try @history.find(turn)
+      if now.day - @history.entries[id].day >= days { [id] } else { none }
+    }
+    :hotter_than(least) => provided((try now.heat) > least)
+    :nephew_leads => provided(now.ledger.is_best(:nico, now.day))
+  }
+}
+
+// A need that nobody is to thank for.
+fn provided(is_met: Bool) -> List<EntryId>? {
+  if is_met { [] } else { none }
+}
+
+fn Neighborhood.locate(self, destination: Destination) -> Lot {
+  match destination {
+    :where_it_fell(turn) => {
+      id = @history.find(turn) else panic("a tale needs the turn that it refers to")
+      @history.rivet_behind(id).lot else panic("a rivet that strikes someone is in the street")
+    }
+  }
 }
 
 // A vendor who was only in the way because of an earlier move owes the strike to that move too.
@@ -64,15 +131,33 @@ fn Neighborhood.is_restless(self, vendor: Vendor, day: Size) -> Bool {
   day - @history.entries[move].day >= days_to_settle
 }
 
+// Gives a vendor the pitch that he wants, and turns out whoever has it. If she can't be turned out,
+// he gets as near as he can.
 fn Neighborhood.move(
   edit self,
   day: Size,
   vendor: Vendor,
-  to: Lot,
+  wanted: Lot,
   motive: Motive,
   causes: [EntryId],
 ) {
-  from = @street.pitch(vendor) else panic("only a vendor with a pitch is moved")
-  @street.swap_pitches(from, to)
-  _ = @history.add(Entry { day, event: :moved(Move { vendor, from, to, motive }), causes })
+  from = @street.pitch(vendor)
+  @street.vacate(vendor)
+  to = if @street.holder(wanted)?.temper == :rooted { @nearest_free_pitch(wanted) } else { wanted }
+  evicted = @street.holder(to)
+  if evicted is some(holder) { @street.vacate(holder) }
+  @street.place(vendor, to)
+  if from == to { return }
+
+  id = @history.add(Entry { day, event: :moved(Move { vendor, from, to, motive }), causes })
+  if evicted is some(holder) {
+    refuge = Move { vendor: holder, from: to, to: @nearest_free_pitch(to), motive: :eviction }
+    @street.place(holder, refuge.to)
+    _ = @history.add(Entry { day, event: :moved(refuge), causes: [id] })
+  }
+}
+
+fn Neighborhood.nearest_free_pitch(self, to: Lot) -> Lot {
+  @street.free_pitches().min_by(lot => (lot - to).abs())
+    else panic("there are more pitches than vendors")
 }

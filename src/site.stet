@@ -20,15 +20,22 @@ pub type Site {
 pub fn raise(plan: Plan) -> Site {
   var site = Site { plan, ledger: Ledger.new(), neighborhood: Neighborhood.new(plan.seed) }
   for day in 0..plan.days() {
-    shift = Shift { day, weather: almanac.weather(plan.seed, day), hands: gang.old_hands() }
+    shift = Shift { day, weather: almanac.weather(plan.seed, day), hands: site.hands(day) }
     for minute in shift.heats() { site.heat_rivet(shift, minute) }
+    site.neighborhood.end_day(day, site.ledger)
   }
 
   site
 }
 
+fn Site.hands(self, day: Size) -> List<gang.Hand> {
+  history = @neighborhood.history
+  promotion = history.find(:nico_given_can) else return gang.old_hands()
+  gang.old_hands() + [gang.nephew(day - history.entries[promotion].day)]
+}
+
 fn Site.heat_rivet(edit self, shift: Shift, minute: Size) {
   outcome = shift.work(@plan.seed, @ledger.next_number(), minute)
   @ledger.enter(outcome.rivet)
-  if outcome.drop is some(drop) { @neighborhood.receive(drop) }
+  if outcome.drop is some(drop) { @neighborhood.receive(drop, @ledger) }
 }

@@ -12,3 +12,19 @@ test "the drops are exactly the rivets that the ledger calls dropped" {
     }
   }
 }
+
+test "twenty floors after the saucepan, the nephew is the best catcher" {
+  var on_time = 0
+  for seed in 0..20 {
+    site = raise(Plan { seed, floors: 48 })
+    history = site.neighborhood.history
+    honor = history.find(:best_catcher) else panic("seed {seed} has no best catcher")
+    floors_later =
+      almanac.floor_on(history.entries[honor].day) - history.rivet_behind(honor).drop.floor
+    expect history.rivet_behind(honor).target == :saucepan and floors_later >= 20
+    expect site.ledger.is_best(:nico, site.plan.days())
+    if floors_later == 20 { on_time += 1 }
+  }
+
+  expect on_time >= 18
+}

@@ -1,6 +1,7 @@
 // Marl Street: a row of lots from the river to the railway, each with a house front and a pitch on
 // the curb.
 import ./cast { Premises, Target, Vendor }
+import ./fall
 import ./gang { Drop, Lane }
 import ./luck
 import ./safety { Clearance, Spot }
@@ -8,6 +9,9 @@ import ./safety { Clearance, Spot }
 pub const lot_count = 15
 pub const lot_width = 25  // feet
 const middle_lot = 7      // The tower stands behind this lot and the two beside it.
+
+const bounce = 20    // the feet that a rivet may skip along the pavement
+const sprint = 24.0  // the nephew's speed, in feet per second
 
 pub type Lot = Int where 0 <= it < lot_count
 
@@ -37,7 +41,10 @@ pub fn Street.new(seed: Int) -> Street {
   fronts = (copy shops[..west_of_site]) + cast.site_frontage + shops[west_of_site..]
 
   var curb = List<Vendor?>()
-  for vendor in Vendor.all { curb.push(vendor) }
+  for vendor in Vendor.all {
+    if vendor is not :chestnuts { curb.push(vendor) }
+  }
+
   curb.grow_to(lot_count, none)
   rng.shuffle(edit curb)
 
@@ -62,33 +69,63 @@ pub fn Street.free_pitches(self) -> List<Lot> {
   free
 }
 
-pub fn Street.swap_pitches(edit self, a: Lot, b: Lot) { @curb.swap(a, b) }
+pub fn Street.holder(self, lot: Lot) -> Vendor? { @curb[lot] }
+
+pub fn Street.vacate(edit self, vendor: Vendor) {
+  if @pitch(vendor) is some(lot) { @curb[lot] = none }
+}
+
+pub fn Street.place(edit self, vendor: Vendor, lot: Lot) {
+  require @holder(lot) is none and @pitch(vendor) is none
+
+  @curb[lot] = vendor
+}
+
+// Until she has a pitch, the chestnut seller wheels her cart to and fro in the lee of the tower.
+fn Street.roaming_cart(self, minute: Size) -> Spot? {
+  if @pitch(:chestnuts) is not none { return none }
+  Spot { east: 4 * (minute % 50 - 25).abs() - 50, across: across(:curb) }
+}
 
 // A dropped rivet, and what it found at the bottom.
 pub data Landing { drop: Drop, lot: Lot?, target: Target, clearance: Clearance }
 
-pub fn Street.receive(self, drop: Drop) -> Landing {
+pub fn Street.receive(self, drop: Drop, is_saucepan_out: Bool = false) -> Landing {
   impact = Spot { east: drop.east(), across: across(drop.lane) }
+  is_caught = is_saucepan_out and @is_within_sprint(drop)
+  var crowd = @crowd(drop.minute)
+  if is_caught { crowd.push(impact) }  // The nephew runs right under it, and has to step clear too.
+
   Landing {
     drop,
     lot: lot_at(impact.east),
-    target: @target(drop),
-    clearance: safety.scatter(@crowd(), impact),
+    target: if is_caught { :saucepan } else { @target(drop) },
+    clearance: safety.scatter(crowd, impact),
   }
+}
+
+// The nephew sets off from his aunt's cart as soon as a bad throw leaves the tongs.
+fn Street.is_within_sprint(self, drop: Drop) -> Bool {
+  cart = @pitch(:chestnuts) else return false
+  warning = gang.flight_seconds(drop.throw) + F64(drop.lodged) + fall.seconds(drop.floor)
+  lot_at(drop.east()) is not none and F64((drop.east() - center(cart)).abs()) <= sprint * warning
 }
 
 fn Street.target(self, drop: Drop) -> Target {
   lot = lot_at(drop.east()) else return if drop.east() < 0 { :river } else { :railway }
-  match drop.lane {
-    :frontage => :premises(@fronts[lot])
-    :curb => if @curb[lot] is some(vendor) { :vendor(vendor) } else { :bare_curb }
-    :roadway => :roadway
+  if drop.lane is :frontage { return :premises(@fronts[lot]) }
+  if @roaming_cart(drop.minute) is some(cart) and (cart.east - drop.east()).abs() <= bounce {
+    return :vendor(:chestnuts)
   }
+
+  if drop.lane is :roadway { return :roadway }
+  if @curb[lot] is some(vendor) { :vendor(vendor) } else { :bare_curb }
 }
 
 // Where everybody is standing.
-fn Street.crowd(self) -> List<Spot> {
+fn Street.crowd(self, minute: Size) -> List<Spot> {
   var crowd = List<Spot>()
+  if @roaming_cart(minute) is some(cart) { crowd.push(cart) }
   for lot in 0..lot_count {
     east = center(lot)
     if @fronts[lot].keeper is not none { crowd.push(Spot { east, across: across(:frontage) }) }

@@ -4,7 +4,9 @@ test "everybody has a place, and the site is in the middle" (seed: Int) {
   street = Street.new(seed)
   expect street.fronts.size == lot_count and Premises.all.all(shop => street.fronts.has(shop))
   expect street.fronts[6..9] == cast.site_frontage[..]
-  expect Vendor.all.all(vendor => street.curb.count(holder => holder == vendor) == 1)
+  for vendor in Vendor.all {
+    expect street.curb.count(holder => holder == vendor) == if vendor is :chestnuts { 0 } else { 1 }
+  }
 }
 
 test "each lot is twenty-five feet wide" {
@@ -13,7 +15,8 @@ test "each lot is twenty-five feet wide" {
 }
 
 test "a rivet finds what's under it" (seed: Int) {
-  street = Street.new(seed)
+  var street = Street.new(seed)
+  street.place(:chestnuts, street.free_pitches()[0])
   expect street.receive(plumb(25, :frontage)).target == :premises(:hut)
   expect street.receive(plumb(25, :roadway)).target == :roadway
   expect street.receive(plumb(-200, :curb)).target == :river
@@ -22,4 +25,19 @@ test "a rivet finds what's under it" (seed: Int) {
   pitch = street.pitch(:flowers) else panic("she has a pitch")
   landing = street.receive(plumb(center(pitch), :curb))
   expect landing.target == :vendor(:flowers) and landing.clearance.feet == 4
+}
+
+test "the chestnut cart is struck where it is at that minute" {
+  street = Street.new(1)
+  expect street.receive(plumb(50, :roadway)).target == :vendor(:chestnuts)
+  expect street.receive(Drop { ..plumb(50, :roadway), minute: 625 }).target == :roadway
+}
+
+test "the nephew catches what he can run to, at the length of a broom" {
+  var street = Street.new(1)
+  street.vacate(street.holder(0) else :chestnuts)
+  street.place(:chestnuts, 0)
+  caught = street.receive(plumb(-100, :roadway), is_saucepan_out: true)
+  expect caught.target == :saucepan and caught.clearance.feet == 4
+  expect street.receive(plumb(100, :roadway), is_saucepan_out: true).target == :roadway
 }
