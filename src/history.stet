@@ -1,5 +1,5 @@
 // Everything that happens in the street, in order, each entry with the earlier ones that caused it.
-import ./cast { Vendor }
+import ./cast { Premises, Vendor }
 import ./street { Landing, Lot }
 import ./tale { Turn }
 
@@ -73,3 +73,13 @@ pub fn History.find(self, turn: Turn) -> EntryId? {
 }
 
 pub fn History.has(self, turn: Turn) -> Bool { @find(turn) is not none }
+
+// The entry in which somebody took these premises.
+pub fn History.letting_of(self, premises: Premises) -> EntryId? {
+  id = try @entries.find_where(entry => {
+    entry.event is :turned(turn)
+      and tale.of(turn).effects.any(effect => effect is :takes(_, taken) and taken == premises)
+  })
+
+  id
+}

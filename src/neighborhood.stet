@@ -1,11 +1,12 @@
 // How the street answers the rivets. No dice are thrown here: what happens depends only on where a
 // rivet lands, who is there, and what has happened before.
+import ./almanac { Weather }
 import ./cast { Vendor }
 import ./gang { Drop }
 import ./history { Entry, EntryId, History, Motive, Move }
 import ./ledger { Ledger }
 import ./street { Landing, Lot, Street }
-import ./tale { Cue, Destination, Need, Tale }
+import ./tale { Cue, Destination, Effect, Need, Tale }
 
 const days_to_settle = 24  // Hope alone won't shift a vendor who has moved more lately than this.
 const lots_in_sight = 4
@@ -16,21 +17,21 @@ pub fn Neighborhood.new(seed: Int) -> Neighborhood {
   Neighborhood { street: Street.new(seed), history: History.new() }
 }
 
-pub fn Neighborhood.receive(edit self, drop: Drop, ledger: Ledger) {
+pub fn Neighborhood.receive(edit self, drop: Drop, weather: Weather, ledger: Ledger) {
   is_saucepan_out = @history.has(:lucky_spot) and not @history.has(:saucepan)
   landing = @street.receive(drop, is_saucepan_out)
   id = @history.add(Entry { day: drop.day, event: :landed(landing), causes: [] })
   causes = @causes_of_strike(id, landing)
-  now = Circumstances { day: drop.day, heat: drop.heat, ledger }
+  now = Circumstances { day: drop.day, weather, heat: drop.heat, ledger }
   if not @take_turn(:strike(landing.target), now, causes) { @follow_tempers(landing, causes) }
 }
 
-pub fn Neighborhood.end_day(edit self, day: Size, ledger: Ledger) {
-  _ = @take_turn(:evening, Circumstances { day, heat: none, ledger }, [])
+pub fn Neighborhood.end_day(edit self, day: Size, weather: Weather, ledger: Ledger) {
+  _ = @take_turn(:evening, Circumstances { day, weather, heat: none, ledger }, [])
 }
 
 // What a tale may depend on, besides the street and its history.
-data Circumstances { day: Size, heat: Int?, ledger: read Ledger }
+data Circumstances { day: Size, weather: Weather, heat: Int?, ledger: read Ledger }
 
 // Lets the first tale happen that can, and returns whether there was one.
 fn Neighborhood.take_turn(edit self, cue: Cue, now: Circumstances, causes: [EntryId]) -> Bool {
@@ -38,13 +39,7 @@ fn Neighborhood.take_turn(edit self, cue: Cue, now: Circumstances, causes: [Entr
     if tale.cue != cue or @history.has(tale.turn) { continue }
     grounds = @grounds(tale, now, causes) else continue
     id = @history.add(Entry { day: now.day, event: :turned(tale.turn), causes: grounds })
-    for effect in tale.effects {
-      match effect {
-        :moves(vendor, destination) => @move(now.day, vendor, @locate(destination), :design, [id])
-        :becomes(_, _) => {}  // This changes only what the clerk calls someone.
-      }
-    }
-
+    for effect in tale.effects { @apply(effect, now.day, id) }
     return true
   }
 
@@ -53,6 +48,8 @@ fn Neighborhood.take_turn(edit self, cue: Cue, now: Circumstances, causes: [Entr
 
 // All the entries that would cause a tale, or none if it can't happen now.
 fn Neighborhood.grounds(self, tale: Tale, now: Circumstances, causes: [EntryId]) -> List<EntryId>? {
+  if not tale.effects.all(effect => @allows(effect)) { return none }
+
   var grounds = copy causes
   for need in tale.needs {
     for cause in try @meet(need, now) { grounds.push_unique(cause) }
@@ -68,6 +65,11 @@ fn Neighborhood.meet(self, need: Need, now: Circumstances) -> List<EntryId>? {
       id = try @history.find(turn)
       if now.day - @history.entries[id].day >= days { [id] } else { none }
     }
+    :unless(turn) => provided(not @history.has(turn))
+    :let_to_another(premises) => [try @history.letting_of(premises)]
+    :dry => provided(not now.weather.is_wet())
+    :frost => provided(now.weather.is_freezing())
+    :springtime => provided(almanac.date(now.day).month is 4..=5)
     :hotter_than(least) => provided((try now.heat) > least)
     :nephew_leads => provided(now.ledger.is_best(:nico, now.day))
   }
@@ -78,11 +80,33 @@ fn provided(is_met: Bool) -> List<EntryId>? {
   if is_met { [] } else { none }
 }
 
-fn Neighborhood.locate(self, destination: Destination) -> Lot {
+fn Neighborhood.allows(self, effect: Effect) -> Bool {
+  match effect {
+    :moves(vendor, destination) =>
+      @street.tenancy(vendor) is none and @locate(destination) is not none
+    :takes(vendor, premises) => @street.tenancy(vendor) is none and not @street.is_let(premises)
+    :becomes(_, _) => true
+  }
+}
+
+fn Neighborhood.apply(edit self, effect: Effect, day: Size, cause: EntryId) {
+  match effect {
+    :moves(vendor, destination) => {
+      wanted = @locate(destination) else panic("the effect was allowed")
+      @move(day, vendor, wanted, :design, [cause])
+    }
+    :takes(vendor, premises) => @street.let_to(vendor, premises)
+    :becomes(_, _) => {}  // This changes only what the clerk calls someone.
+  }
+}
+
+fn Neighborhood.locate(self, destination: Destination) -> Lot? {
   match destination {
-    :where_it_fell(turn) => {
-      id = @history.find(turn) else panic("a tale needs the turn that it refers to")
-      @history.rivet_behind(id).lot else panic("a rivet that strikes someone is in the street")
+    :where_it_fell(turn) => @history.rivet_behind(try @history.find(turn)).lot
+    :outside(premises) => @street.lot_of(premises)
+    :next_to(neighbor) => {
+      pitch = try @street.pitch(neighbor)
+      if pitch == 0 { 1 } else { pitch - 1 }
     }
   }
 }

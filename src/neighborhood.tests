@@ -8,7 +8,17 @@ fn settled(seed: Int) -> Neighborhood {
   here
 }
 
-fn Neighborhood.drop(edit self, drop: Drop) { @receive(drop, Ledger.new()) }
+const mild = Weather { air: 50, wind: 0, sky: :clear }
+
+fn Neighborhood.drop(edit self, drop: Drop) { @receive(drop, mild, Ledger.new()) }
+
+fn Neighborhood.drop_on(edit self, premises: cast.Premises, day: Size, heat: Int = 1700) {
+  @drop(plumb(street.center(@street.lot_of(premises)), :frontage, day, heat))
+}
+
+fn Neighborhood.pass_days(edit self, first: Size, last: Size, weather: Weather = mild) {
+  for day in first..=last { @end_day(day, weather, Ledger.new()) }
+}
 
 fn Neighborhood.east_of(self, vendor: Vendor) -> Int {
   street.center(@street.pitch(vendor) else panic("the vendor has a pitch"))
@@ -53,7 +63,9 @@ test "replaying the recorded moves gives the street as it was left" {
       :landed(landing) => if landing.target is :vendor(vendor) and pitches.has(vendor) {
         expect pitches.get(vendor) == landing.lot
       }
-      :turned(_) => {}
+      :turned(turn) => for effect in tale.of(turn).effects {
+        if effect is :takes(vendor, _) { _ = pitches.swap_remove(vendor) }
+      }
       :moved(move) => {
         expect pitches.get(move.vendor) == move.from and move.from != move.to
         pitches[move.vendor] = move.to
@@ -78,10 +90,41 @@ test "the cart moves to the lucky spot, whoever had it, and the nephew catches t
   var here = Neighborhood.new(seed)
   holder = here.street.holder(9)
   here.drop(plumb(50, :curb))
-  here.end_day(8, Ledger.new())
+  here.pass_days(8, 8)
   expect here.street.pitch(:chestnuts) == 9
   if holder is some(vendor) { expect here.street.pitch(vendor) is some(lot) and lot != 9 }
 
   here.drop(plumb(0, :roadway, day: 9))
   expect here.last().event == :turned(:saucepan)
+}
+
+test "with no rivets, nothing happens" (seed: Int) {
+  var here = Neighborhood.new(seed)
+  here.pass_days(0, 200)
+  expect here.history.entries.is_empty()
+}
+
+test "a hot rivet burns the weeds, but a cool one makes a pond, which needs a frost to freeze" {
+  var burnt = settled(1), flooded = settled(1)
+  burnt.drop_on(:hobbs_lot, 8)
+  expect burnt.last().event == :turned(:weeds_burnt)
+
+  flooded.drop_on(:hobbs_lot, 8, heat: 700)
+  flooded.pass_days(8, 30)
+  expect flooded.last().event == :turned(:main_cracked)
+  flooded.pass_days(31, 31, Weather { ..mild, air: 20 })
+  expect flooded.history.has(:rink_opened)
+}
+
+test "the saddlery goes to whoever is ready first, and the loser has that to thank" {
+  var here = settled(1)
+  here.drop_on(:saddlery, 8)
+  here.drop(plumb(here.east_of(:papers), :curb, day: 8))
+  here.pass_days(8, 20)
+  here.drop(plumb(here.east_of(:umbrellas), :curb, day: 21))
+  here.pass_days(21, 80)
+  expect here.street.tenancy(:papers) == :saddlery and not here.history.has(:tin_works)
+
+  arcade = here.history.find(:tin_arcade) else panic("Mr. Zeller was too late")
+  expect here.history.entries[arcade].causes.last() == here.history.find(:printing_office)
 }

@@ -22,7 +22,7 @@ pub fn raise(plan: Plan) -> Site {
   for day in 0..plan.days() {
     shift = Shift { day, weather: almanac.weather(plan.seed, day), hands: site.hands(day) }
     for minute in shift.heats() { site.heat_rivet(shift, minute) }
-    site.neighborhood.end_day(day, site.ledger)
+    site.neighborhood.end_day(day, shift.weather, site.ledger)
   }
 
   site
@@ -37,5 +37,5 @@ fn Site.hands(self, day: Size) -> List<gang.Hand> {
 fn Site.heat_rivet(edit self, shift: Shift, minute: Size) {
   outcome = shift.work(@plan.seed, @ledger.next_number(), minute)
   @ledger.enter(outcome.rivet)
-  if outcome.drop is some(drop) { @neighborhood.receive(drop, @ledger) }
+  if outcome.drop is some(drop) { @neighborhood.receive(drop, shift.weather, @ledger) }
 }

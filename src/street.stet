@@ -30,6 +30,7 @@ table across(lane: Lane) -> Int {
 
 pub type Street {
   pub readonly fronts: List<Premises>,  // by lot
+  tenants: Map<Vendor, Premises>,       // the vendors who have left the curb
   curb: List<Vendor?>,                  // by lot
 }
 
@@ -48,7 +49,7 @@ pub fn Street.new(seed: Int) -> Street {
   curb.grow_to(lot_count, none)
   rng.shuffle(edit curb)
 
-  Street { fronts, curb }
+  Street { fronts, tenants: Map(), curb }
 }
 
 pub fn Street.pitch(self, vendor: Vendor) -> Lot? {
@@ -79,6 +80,23 @@ pub fn Street.place(edit self, vendor: Vendor, lot: Lot) {
   require @holder(lot) is none and @pitch(vendor) is none
 
   @curb[lot] = vendor
+}
+
+pub fn Street.lot_of(self, premises: Premises) -> Lot {
+  @fronts.find(premises) else panic("the survey places all the premises")
+}
+
+pub fn Street.tenancy(self, vendor: Vendor) -> Premises? { @tenants.get(vendor) }
+
+pub fn Street.is_let(self, premises: Premises) -> Bool {
+  @tenants.any((_, taken) => taken == premises)
+}
+
+pub fn Street.let_to(edit self, vendor: Vendor, premises: Premises) {
+  require @tenancy(vendor) is none and not @is_let(premises)
+
+  @vacate(vendor)
+  @tenants[vendor] = premises
 }
 
 // Until she has a pitch, the chestnut seller wheels her cart to and fro in the lee of the tower.
@@ -128,7 +146,10 @@ fn Street.crowd(self, minute: Size) -> List<Spot> {
   if @roaming_cart(minute) is some(cart) { crowd.push(cart) }
   for lot in 0..lot_count {
     east = center(lot)
-    if @fronts[lot].keeper is not none { crowd.push(Spot { east, across: across(:frontage) }) }
+    if @fronts[lot].keeper is not none or @is_let(@fronts[lot]) {
+      crowd.push(Spot { east, across: across(:frontage) })
+    }
+
     if @curb[lot] is not none { crowd.push(Spot { east, across: across(:curb) }) }
   }
 

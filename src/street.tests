@@ -41,3 +41,13 @@ test "the nephew catches what he can run to, at the length of a broom" {
   expect caught.target == :saucepan and caught.clearance.feet == 4
   expect street.receive(plumb(100, :roadway), is_saucepan_out: true).target == :roadway
 }
+
+test "a vendor who takes premises leaves the curb, and is in the crowd at his own door" {
+  var street = Street.new(1)
+  door = center(street.lot_of(:saddlery))
+  expect street.receive(plumb(door, :frontage)).clearance.feet > 4
+
+  street.let_to(:umbrellas, :saddlery)
+  expect street.pitch(:umbrellas) is none and street.is_let(:saddlery)
+  expect street.receive(plumb(door, :frontage)).clearance.feet == 4
+}

@@ -2,8 +2,10 @@
 // for it. The tales themselves are in tales/.
 import ./cast { Premises, Target, Vendor }
 import ./tales/chestnuts
+import ./tales/vacancies
 
 pub type Turn =
+  // tales/chestnuts.stet
   | stove_lit
   | lucky_spot
   | saucepan
@@ -14,20 +16,48 @@ pub type Turn =
   | best_catcher
   | doyle_calls
   | doyle_proposes
+  // tales/vacancies.stet
+  | saddlery_opened
+  | umbrella_holed
+  | tin_umbrella
+  | tin_proved
+  | tin_fashion
+  | tin_works
+  | tin_arcade
+  | headline_burnt
+  | daily_drop
+  | sightseers
+  | printing_office
+  | crystal_split
+  | second_opinions
+  | consulting_rooms
+  | weeds_burnt
+  | garden_dug
+  | garden_blooms
+  | main_cracked
+  | rink_opened
+  | skates_ground
+  | ducks
 
 // When a tale gets its chance: as a rivet lands on something, or at the end of a day.
 pub type Cue = strike(Target) | evening
 
 pub type Need =
   | after(Turn, days: Int)  // It happened at least this many working days ago, and is a cause.
-  | hotter_than(Int)        // of the rivet that strikes
-  | nephew_leads            // The ledger shows that Nico misses least.
+  | unless(Turn)
+  | let_to_another(Premises)  // Whatever led the tenant to take it is a cause.
+  | dry
+  | frost
+  | springtime
+  | hotter_than(Int)  // of the rivet that strikes
+  | nephew_leads      // The ledger shows that Nico misses least.
 
-pub type Destination = where_it_fell(Turn)
+pub type Destination = where_it_fell(Turn) | outside(Premises) | next_to(Vendor)
 
 pub type Effect =
   | moves(Vendor, Destination)
-  | becomes(Target, Text)  // what the closing survey will say of someone
+  | takes(Vendor, Premises)  // and leaves the curb for good
+  | becomes(Target, Text)    // what the closing survey will say of someone
 
 pub data Tale {
   turn: Turn,
@@ -39,7 +69,7 @@ pub data Tale {
 }
 
 // When several tales could happen at once, the first in this list does.
-pub const all: List<Tale> = chestnuts.tales
+pub const all: List<Tale> = chestnuts.tales + vacancies.tales
 
 pub fn of(turn: Turn) -> read Tale {
   all.first_where(tale => tale.turn == turn) else panic("every turn has a tale")
