@@ -93,6 +93,8 @@ test "a citation agrees with the record of an earlier rivet" {
   expect List.filled_by(8, seed => check_citations(book(seed))).sum() > 10
 }
 
+test "no blank is left unfilled" { expect not book(each(0..12)).contains("<") }
+
 test "the seed decides the book" {
   expect book(1, 12) == book(1, 12)
   expect printed_records(book(1, 12)) != printed_records(book(2, 12))

@@ -128,3 +128,16 @@ test "the saddlery goes to whoever is ready first, and the loser has that to tha
   arcade = here.history.find(:tin_arcade) else panic("Mr. Zeller was too late")
   expect here.history.entries[arcade].causes.last() == here.history.find(:printing_office)
 }
+
+test "a tale that needs two rivets waits for both, and is owed to both" {
+  var here = settled(1)
+  here.drop_on(:clockmaker, 8)
+  here.pass_days(8, 60)
+  expect here.history.has(:true_time) and not here.history.has(:hours_rung)
+
+  here.drop_on(:chapel, 61)
+  here.pass_days(61, 90)
+  hours = here.history.find(:hours_rung) else panic("there's a clock and a bell")
+  expect here.history.entries[hours].causes.map(cause => here.history.rivet_behind(cause).drop.day)
+    == [8, 61]
+}

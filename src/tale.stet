@@ -3,6 +3,7 @@
 import ./cast { Premises, Target, Vendor }
 import ./tales/chestnuts
 import ./tales/vacancies
+import ./tales/noises
 
 pub type Turn =
   // tales/chestnuts.stet
@@ -38,6 +39,28 @@ pub type Turn =
   | rink_opened
   | skates_ground
   | ducks
+  // tales/noises.stet
+  | bell_rung
+  | doomsday
+  | debts_settled
+  | world_continues
+  | clapper_hung
+  | sexton
+  | doyle_married
+  | clock_started
+  | true_time
+  | ferry_caught
+  | hours_rung
+  | parrot_learns
+  | false_alarm
+  | collars
+  | parrot_hired
+  | loan_granted
+  | whitlock_married
+  | cornet_dented
+  | aldine_descends
+  | rivet_rag
+  | broadcast
 
 // When a tale gets its chance: as a rivet lands on something, or at the end of a day.
 pub type Cue = strike(Target) | evening
@@ -69,7 +92,7 @@ pub data Tale {
 }
 
 // When several tales could happen at once, the first in this list does.
-pub const all: List<Tale> = chestnuts.tales + vacancies.tales
+pub const all: List<Tale> = chestnuts.tales + vacancies.tales + noises.tales
 
 pub fn of(turn: Turn) -> read Tale {
   all.first_where(tale => tale.turn == turn) else panic("every turn has a tale")

@@ -1,6 +1,7 @@
 // Fills in the blanks of a tale from the records, so that its figures can't disagree with them.
 import ./almanac
 import ./citing
+import ./fall
 import ./history { EntryId, History }
 import ./ledger { Catcher, Ledger }
 import ./prose
@@ -12,6 +13,7 @@ pub fn tell(ledger: Ledger, history: History, id: EntryId, turn: Turn) -> Text {
   text = tale.of(turn).text
     .replace("<rivet>", citing.citation(drop, id))
     .replace("<heat>", drop.heat.with_commas())
+    .replace("<seconds>", fall.seconds(drop.floor).to_fixed(2))
     .replace("<floors>", prose.in_words(almanac.floor_on(day) - drop.floor))
   if text.contains("<form>") { text.replace("<form>", catching_form(ledger, day)) } else { text }
 }
