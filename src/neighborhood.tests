@@ -141,3 +141,12 @@ test "a tale that needs two rivets waits for both, and is owed to both" {
   expect here.history.entries[hours].causes.map(cause => here.history.rivet_behind(cause).drop.day)
     == [8, 61]
 }
+
+test "there's no washing out to bring down in the rain" {
+  var here = settled(1)
+  drop = plumb(street.center(here.street.lot_of(:laundry)), :frontage)
+  here.receive(drop, Weather { ..mild, sky: :rain }, Ledger.new())
+  expect not here.history.has(:washing_down)
+  here.drop(drop)
+  expect here.history.has(:washing_down)
+}

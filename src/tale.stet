@@ -4,6 +4,7 @@ import ./cast { Premises, Target, Vendor }
 import ./tales/chestnuts
 import ./tales/vacancies
 import ./tales/noises
+import ./tales/shops
 
 pub type Turn =
   // tales/chestnuts.stet
@@ -61,6 +62,34 @@ pub type Turn =
   | aldine_descends
   | rivet_rag
   | broadcast
+  // tales/shops.stet
+  | third_ball
+  | forgeries
+  | certificates
+  | museum
+  | loaf_baked
+  | rivet_rolls
+  | second_oven
+  | half_mustache
+  | incognito
+  | lamps_mended
+  | street_dance
+  | washing_down
+  | introductions
+  | association
+  | bench
+  | soup_boiled
+  | gang_lunches
+  | lost_chord
+  | knothole
+  | superintendents
+  | watchman_woken
+  | coke_thief
+  | kettle_boiled
+  | receipt
+  | books_checked
+  | second_cup
+  | joint_account
 
 // When a tale gets its chance: as a rivet lands on something, or at the end of a day.
 pub type Cue = strike(Target) | evening
@@ -92,7 +121,7 @@ pub data Tale {
 }
 
 // When several tales could happen at once, the first in this list does.
-pub const all: List<Tale> = chestnuts.tales + vacancies.tales + noises.tales
+pub const all: List<Tale> = chestnuts.tales + vacancies.tales + noises.tales + shops.tales
 
 pub fn of(turn: Turn) -> read Tale {
   all.first_where(tale => tale.turn == turn) else panic("every turn has a tale")
