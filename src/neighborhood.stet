@@ -9,6 +9,7 @@ import ./street { Landing, Lot, Street }
 import ./tale { Cue, Destination, Effect, Need, Tale }
 
 const days_to_settle = 24  // Hope alone won't shift a vendor who has moved more lately than this.
+const days_to_be_noticed = 3
 const lots_in_sight = 4
 
 pub type Neighborhood { pub readonly street: Street, pub readonly history: History }
@@ -67,12 +68,25 @@ fn Neighborhood.meet(self, need: Need, now: Circumstances) -> List<EntryId>? {
     }
     :unless(turn) => provided(not @history.has(turn))
     :let_to_another(premises) => [try @history.letting_of(premises)]
+    :beside(one, other) => {
+      near = try @near(one, try @street.pitch(other), now.day)
+      near + try @near(other, try @street.pitch(one), now.day)
+    }
+    :at_door(vendor, premises) => @near(vendor, @street.lot_of(premises), now.day)
     :dry => provided(not now.weather.is_wet())
     :frost => provided(now.weather.is_freezing())
     :springtime => provided(almanac.date(now.day).month is 4..=5)
     :hotter_than(least) => provided((try now.heat) > least)
     :nephew_leads => provided(now.ledger.is_best(:nico, now.day))
   }
+}
+
+// Whether a vendor has stood within a lot of this one long enough to be noticed, and the move that
+// put him there, if any did.
+fn Neighborhood.near(self, vendor: Vendor, lot: Lot, day: Size) -> List<EntryId>? {
+  if ((try @street.pitch(vendor)) - lot).abs() > 1 { return none }
+  move = @history.last_move(vendor) else return []
+  if day - @history.entries[move].day >= days_to_be_noticed { [move] } else { none }
 }
 
 // A need that nobody is to thank for.

@@ -150,3 +150,16 @@ test "there's no washing out to bring down in the rain" {
   here.drop(drop)
   expect here.history.has(:washing_down)
 }
+
+test "neighbors meet because of the move that brought them together" (seed: Int) {
+  var here = settled(seed)
+  here.drop(plumb(0, :roadway))
+  here.move(8, :knives, 12, :design, [0])
+  here.move(8, :cornet, 13, :design, [0])
+  here.pass_days(8, 10)
+  expect not here.history.has(:musical_saw)
+  here.pass_days(11, 40)
+  moves = [Vendor.cornet, Vendor.knives].filter_map(vendor => here.history.last_move(vendor))
+  expect (here.history.find(:musical_saw).map(id => here.history.entries[id].causes) else [])
+    == moves
+}

@@ -5,6 +5,7 @@ import ./tales/chestnuts
 import ./tales/vacancies
 import ./tales/noises
 import ./tales/shops
+import ./tales/meetings
 
 pub type Turn =
   // tales/chestnuts.stet
@@ -90,6 +91,29 @@ pub type Turn =
   | books_checked
   | second_cup
   | joint_account
+  // tales/meetings.stet
+  | roses_and_shears
+  | shears_worn_out
+  | cold_storage
+  | fire_and_ice
+  | chestnut_ice
+  | horse_waltzes
+  | musical_saw
+  | rival_prophets
+  | rain_on_commission
+  | tomorrows_paper
+  | crying_lessons
+  | warm_hands
+  | paper_cones
+  | sword_sticks
+  | sharp_razor
+  | chestnut_bread
+  | bank_run
+  | daily_rose
+  | chapel_flowers
+  | canaries
+  | clean_living
+  | horse_served
 
 // When a tale gets its chance: as a rivet lands on something, or at the end of a day.
 pub type Cue = strike(Target) | evening
@@ -98,6 +122,8 @@ pub type Need =
   | after(Turn, days: Int)  // It happened at least this many working days ago, and is a cause.
   | unless(Turn)
   | let_to_another(Premises)  // Whatever led the tenant to take it is a cause.
+  | beside(Vendor, Vendor)  // They have adjoining pitches. The moves that brought them are causes.
+  | at_door(Vendor, Premises)  // The pitch is in front of it or next door, with the same causes.
   | dry
   | frost
   | springtime
@@ -121,7 +147,8 @@ pub data Tale {
 }
 
 // When several tales could happen at once, the first in this list does.
-pub const all: List<Tale> = chestnuts.tales + vacancies.tales + noises.tales + shops.tales
+pub const all: List<Tale> =
+  chestnuts.tales + vacancies.tales + noises.tales + shops.tales + meetings.tales
 
 pub fn of(turn: Turn) -> read Tale {
   all.first_where(tale => tale.turn == turn) else panic("every turn has a tale")
