@@ -7,8 +7,10 @@ import ./history { EntryId }
 import ./ledger { Tally }
 import ./moves
 import ./prose { Page }
+import ./remarks
 import ./site { Site }
 import ./street { Landing, Street }
+import ./tale
 import ./telling
 
 pub fn write(site: Site) -> Text {
@@ -65,12 +67,26 @@ fn write_entry(edit page: Page, site: Site, id: EntryId) {
   street = site.neighborhood.street
   history = site.neighborhood.history
   account = match history.entries[id].event {
-    :landed(landing) => return page.lines(record(street, landing))
+    :landed(landing) => {
+      page.lines(record(street, landing))
+      if history.is_idle(id) {
+        page.paragraph(remarks.on(history, id, landing, site.plan.seed), indent: 2)
+      }
+
+      return
+    }
     :moved(move) => moves.describe(street, history, id, move)
     :turned(turn) => telling.tell(site.ledger, history, id, turn)
   }
 
-  page.paragraph("{account} {citing.charge(history, id, account) else ""}", indent: 2)
+  // Without this, the day's last rivet would seem to be the cause.
+  hour = if history.entries[id].event is :turned(turn) and tale.of(turn).cue is :evening {
+    "Evening. "
+  } else {
+    ""
+  }
+
+  page.paragraph("{hour}{account} {citing.charge(history, id, account) else ""}", indent: 2)
 }
 
 fn record(street: Street, landing: Landing) -> List<Text> {

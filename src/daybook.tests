@@ -93,6 +93,22 @@ test "a citation agrees with the record of an earlier rivet" {
   expect List.filled_by(8, seed => check_citations(book(seed))).sum() > 10
 }
 
+test "the clerk has something to say of every rivet, and never makes the same remark twice" {
+  blocks = book(each(0..4)).split_text("\n\n").list()
+  var said = Set<Text>()
+  for at, block in blocks {
+    if not block.starts_with("  | ") { continue }
+    comment = blocks[at + 1]
+    expect comment.starts_with("  ")
+      and not comment.starts_with("  | ")
+      and not comment.starts_with("  Evening.")
+    if not comment.contains("has removed from") and not comment.contains("No. ") {
+      expect not said.has(comment)
+      said.add(comment)
+    }
+  }
+}
+
 test "no blank is left unfilled" { expect not book(each(0..12)).contains("<") }
 
 test "the seed decides the book" {

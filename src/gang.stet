@@ -100,7 +100,7 @@ pub fn Shift.work(self, seed: Int, number: Int, minute: Size) -> Outcome {
   }
 
   rivet.fate = :dropped
-  lodged = if rng.chance(0.25) { rng.between(10, 75) } else { 0 }
+  lodged = if rng.chance(0.25) { rng.between(10, 50) } else { 0 }
   in_the_open = flight_seconds(throw) + F64(lodged) + fall.seconds(floor)
   drop = Drop {
     number,

@@ -83,3 +83,19 @@ pub fn History.letting_of(self, premises: Premises) -> EntryId? {
 
   id
 }
+
+// Whether nothing at all came of an entry. What follows from a landing comes straight after it.
+pub fn History.is_idle(self, id: EntryId) -> Bool {
+  next = @entries.get(id + 1) else return true
+  not next.causes.has(id)
+}
+
+// The landings before this entry that nothing came of.
+pub fn History.idle_landings(self, before: EntryId) -> List<Landing> {
+  var idle = List<Landing>()
+  for id, entry in @entries[..before] {
+    if entry.event is :landed(landing) and @is_idle(id) { idle.push(landing) }
+  }
+
+  idle
+}

@@ -7,7 +7,7 @@ pub fn describe(street: Street, history: History, id: EntryId, move: Move) -> Te
   name = move.vendor.title
   to = street.fronts[move.to].title
   from = street.fronts[move.from else return "{name} now has the pitch by {to}."].title
-  plainly = "{name} has moved from {from} to {to}."
+  plainly = "{name} has removed from the curb by {from} to the curb by {to}."
   if move.motive is :design { return plainly }
   if move.motive is :eviction {
     return "This turns out {name}, who has gone along to {to} with some remarks."
@@ -18,7 +18,7 @@ pub fn describe(street: Street, history: History, id: EntryId, move: Move) -> Te
   })
 
   reason = reasons(move.vendor).get(times_before) else return plainly
-  "{reason} {if id % 2 == 0 { "The new pitch is by {to}." } else { "Removed from {from} to {to}." }}"
+  "{reason} (Pitch removed from {from} to {to}.)"
 }
 
 // Why each vendor moves of his own accord, in the order that the clerk hears it.

@@ -81,6 +81,7 @@ pub const tales: List<Tale> = [
   Tale {
     turn: :headline_burnt,
     cue: :strike(:vendor(:papers)),
+    needs: [:hotter_than(600)],
     title: "the correction of the newspapers",
     text: """
       It burned straight down through Dot Feeney's bundle, and took the same word out of all sixty
