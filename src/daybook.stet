@@ -12,6 +12,7 @@ import ./site { Site }
 import ./street { Landing, Street }
 import ./tale
 import ./telling
+import ./theories
 
 pub fn write(site: Site) -> Text {
   var page = Page.new()
@@ -39,6 +40,11 @@ fn write_title(edit page: Page, plan: site.Plan) {
 fn write_floor(edit page: Page, site: Site, floor: Floor) {
   page.heading("The {prose.ordinal(floor)} floor, {fall.height(floor)} feet", "=")
   page.paragraph(forge_note(floor))
+  drops = site.neighborhood.history.drops()
+  for musing in theories.musings(drops, theories.convictions(drops, site.plan.floors), floor) {
+    page.paragraph(musing)
+  }
+
   first = almanac.first_day(floor)
   for day in first..first + almanac.days_per_floor { write_day(edit page, site, day) }
   page.lines([balance(site.ledger.tally_of(floor))])

@@ -1,5 +1,6 @@
 // Everything that happens in the street, in order, each entry with the earlier ones that caused it.
 import ./cast { Premises, Vendor }
+import ./gang { Drop }
 import ./street { Landing, Lot }
 import ./tale { Turn }
 
@@ -60,6 +61,8 @@ pub fn History.rivet_behind(self, id: EntryId) -> Landing {
 pub fn History.landings(self) -> List<Landing> {
   @entries.filter_map(entry => if entry.event is :landed(landing) { landing } else { none })
 }
+
+pub fn History.drops(self) -> List<Drop> { @landings().map(landing => landing.drop) }
 
 // The entry that put a vendor in his present pitch, unless he has always had it.
 pub fn History.last_move(self, vendor: Vendor) -> EntryId? {

@@ -1,6 +1,6 @@
 test "the drops are exactly the rivets that the ledger calls dropped" {
   site = raise(Plan { seed: each(1, 2), floors: 18 })
-  drops = site.neighborhood.history.landings().map(landing => landing.drop)
+  drops = site.neighborhood.history.drops()
   expect drops.size == site.ledger.total().dropped and drops.size > 10
   for drop in drops {
     expect site.ledger.find(drop.number) == ledger.Rivet {
