@@ -1,0 +1,63 @@
+// Works out how much each rivet mattered.
+import ./history { EntryId, History }
+
+// Marks the entries that follow from this one, directly or through others.
+pub fn consequences(history: History, root: EntryId) -> List<Bool> {
+  claim result.size == history.entries.size
+  claim every id, entry in history.entries {
+    result[id] == entry.causes.any(cause => cause == root or result[cause])
+  }
+
+  var follows = List<Bool>()
+  for at, next in history.entries {
+    invariant follows.size == at
+    invariant every id in 0..at {
+      follows[id] == history.entries[id].causes.any(cause => cause == root or follows[cause])
+    }
+
+    follows.push(next.causes.any(cause => cause == root or follows[cause]))
+  }
+
+  follows
+}
+
+pub fn weight(history: History, root: EntryId) -> Int {
+  consequences(history, root).count(follows => follows)
+}
+
+// The landing of the rivet that mattered most.
+pub fn weightiest(history: History) -> EntryId? {
+  claim (result is none) == not history.entries.any(entry => entry.event is :landed(_))
+  claim if result is some(winner) {
+    winner < history.entries.size and history.entries[winner].event is :landed(_)
+  }
+
+  // No rivet mattered more, and no earlier one mattered as much.
+  claim if result is some(winner) {
+    every id, entry in history.entries {
+      if entry.event is :landed(_) {
+        weight(history, id) <= weight(history, winner)
+          and (id >= winner or weight(history, id) < weight(history, winner))
+      }
+    }
+  }
+
+  var best: EntryId? = none
+  for id, entry in history.entries {
+    if entry.event is not :landed(_) { continue }
+    if best is some(leader) and weight(history, id) <= weight(history, leader) { continue }
+    best = id
+  }
+
+  best
+}
+
+// Every landing and its weight, the weightiest first.
+pub fn standings(history: History) -> List<(EntryId, Int)> {
+  var weights = List<(EntryId, Int)>()
+  for id, entry in history.entries {
+    if entry.event is :landed(_) { weights.push((id, weight(history, id))) }
+  }
+
+  weights.sorted_by(((_, entries)) => -entries)
+}
