@@ -1,5 +1,6 @@
 // Writes out the clerk's daybook, floor by floor.
 import ./almanac
+import ./audit
 import ./citing
 import ./fall { Floor }
 import ./gang
@@ -10,6 +11,7 @@ import ./prose { Page }
 import ./remarks
 import ./site { Site }
 import ./street { Landing, Street }
+import ./survey
 import ./tale
 import ./telling
 import ./theories
@@ -17,7 +19,9 @@ import ./theories
 pub fn write(site: Site) -> Text {
   var page = Page.new()
   write_title(edit page, site.plan)
+  survey.write_opening(edit page, Street.new(site.plan.seed))
   for floor in 1..=site.plan.floors { write_floor(edit page, site, floor) }
+  audit.write(edit page, site)
   page.text()
 }
 

@@ -1,4 +1,5 @@
 // These tests read the printed book as a suspicious auditor would, and believe only its figures.
+import arrays
 import ./site { Plan }
 
 fn book(seed: Int, floors: site.Floors = 48) -> Text { write(site.raise(Plan { seed, floors })) }
@@ -107,6 +108,27 @@ test "the clerk has something to say of every rivet, and never makes the same re
       said.add(comment)
     }
   }
+}
+
+test "the audit's totals are the sums of the floors' balances" {
+  text = book(each(0..3), each(10, 48))
+  balances = text.lines().filter(line => line.starts_with("Heated ")).map(line => figures(line))
+  totals = text.lines().filter(line => line.contains(" ....")).map(line => figures(line)[0])
+  [driven, burnt, cold, loose, dropped, unexplained, heated] = totals[..] else panic("seven lines")
+  expect [heated, driven, burnt + cold + loose, dropped]
+    == arrays.map([0, 1, 2, 3], column => balances.sum(balance => balance[column]))
+  expect unexplained == 0
+}
+
+test "the audit names the head of its own standings, and lists all that it's credited with" {
+  verdict =
+    book(each(0..6)).cut_text("THE RIVET THAT MATTERED MOST").1 else panic("there's a verdict")
+  blocks = verdict.split_text("\n\n").list()
+  standings =
+    blocks[2].lines().filter(line => line.starts_with("  No. ")).map(line => figures(line))
+  expect standings.size == 5 and standings.all(rival => rival[1] <= standings[0][1])
+  expect figures(blocks[3])[0] == standings[0][0]
+  expect blocks[4].lines().count(line => not line.starts_with("   ")) == standings[0][1]
 }
 
 test "no blank is left unfilled" { expect not book(each(0..12)).contains("<") }

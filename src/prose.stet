@@ -88,3 +88,10 @@ pub fn wrapped(text: Str, indent: Size) -> List<Text> {
     .at_spaces(tied, F64(page_width - indent), word => F64(word.char_count()))
     .map(line => " ".repeat(indent) + line.replace("~", " "))
 }
+
+// The lines of one item in a list, with all but the first indented further.
+pub fn hanging(text: Str) -> List<Text> {
+  var lines = wrapped(text, 6)
+  if edit lines.get(0) is some(first) { first = "  {first.trim_start()}" }
+  lines
+}

@@ -17,3 +17,4 @@ test "a rivet is never parted from its number" {
 }
 
 expect wrapped("one\ntwo", 0) == ["one two"]
+expect hanging("{"x".repeat(70)} yy") == ["  {"x".repeat(70)}", "      yy"]
