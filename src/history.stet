@@ -7,7 +7,7 @@ import ./tale { Turn }
 // An entry's position in the history.
 pub type EntryId = Size
 
-pub type Motive = fright | hope | design | eviction
+pub type Motive = fright | hope | design | making_do | eviction
 
 pub data Move { vendor: Vendor, from: Lot?, to: Lot, motive: Motive }
 

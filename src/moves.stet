@@ -8,9 +8,12 @@ pub fn describe(street: Street, history: History, id: EntryId, move: Move) -> Te
   to = street.fronts[move.to].title
   from = street.fronts[move.from else return "{name} now has the pitch by {to}."].title
   plainly = "{name} has removed from the curb by {from} to the curb by {to}."
-  if move.motive is :design { return plainly }
-  if move.motive is :eviction {
-    return "This turns out {name}, who has gone along to {to} with some remarks."
+  match move.motive {
+    :design => return plainly
+    :making_do => return "But Mrs. Bassi is there, and will not be shifted. {name} makes do with the curb by {to}."
+    :eviction =>
+      return "This turns out {name}, who has gone along to the curb by {to}, with some remarks."
+    :fright | :hope => {}
   }
 
   times_before = history.entries[..id].count(entry => {

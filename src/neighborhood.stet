@@ -140,7 +140,7 @@ fn Neighborhood.follow_tempers(edit self, landing: Landing, causes: [EntryId]) {
   if landing.target is :vendor(vendor) and vendor.temper is :wary {
     @move(day, vendor, @quietest_pitch(lot), :fright, causes)
   } else if landing.target is :bare_curb and @most_tempted(lot, day) is some(vendor) {
-    @move(day, vendor, lot, :hope, causes)
+    @move(day, vendor, lot, :hope, (copy causes) + @brought_in_sight(vendor, lot))
   }
 }
 
@@ -162,6 +162,13 @@ fn Neighborhood.most_tempted(self, lot: Lot, day: Size) -> Vendor? {
     })
     .min_by(((_, pitch)) => (pitch - lot).abs())
   nearest.0
+}
+
+// The vendor's last move, if he couldn't have seen this pitch from the one before.
+fn Neighborhood.brought_in_sight(self, vendor: Vendor, lot: Lot) -> List<EntryId> {
+  id = @history.last_move(vendor) else return []
+  :moved(move) = @history.entries[id].event else panic("it's a move")
+  if move.from is some(from) and (from - lot).abs() > lots_in_sight { [id] } else { [] }
 }
 
 fn Neighborhood.is_restless(self, vendor: Vendor, day: Size) -> Bool {
@@ -187,7 +194,8 @@ fn Neighborhood.move(
   @street.place(vendor, to)
   if from == to { return }
 
-  id = @history.add(Entry { day, event: :moved(Move { vendor, from, to, motive }), causes })
+  move = Move { vendor, from, to, motive: if to == wanted { motive } else { :making_do } }
+  id = @history.add(Entry { day, event: :moved(move), causes })
   if evicted is some(holder) {
     refuge = Move { vendor: holder, from: to, to: @nearest_free_pitch(to), motive: :eviction }
     @street.place(holder, refuge.to)

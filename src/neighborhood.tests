@@ -163,3 +163,23 @@ test "neighbors meet because of the move that brought them together" (seed: Int)
   expect (here.history.find(:musical_saw).map(id => here.history.entries[id].causes) else [])
     == moves
 }
+
+test "a hopeful move is owed to the last one too, if that brought the spot in sight" {
+  var here = settled(1)
+  here.drop(plumb(0, :roadway))
+  here.move(8, :ice, 14, :design, [0])
+  here.move(8, :ice, 2, :design, [0])
+  expect here.street.pitch(:ice) == 2
+  expect here.brought_in_sight(:ice, 5).first() == here.history.last_move(:ice)
+  expect here.brought_in_sight(:ice, 10) == []
+}
+
+test "Mrs. Bassi can't be turned out, so a rival makes do with the nearest free pitch" {
+  var here = settled(1)
+  hers = here.street.pitch(:chestnuts) else panic("she's settled")
+  here.drop(plumb(0, :roadway))
+  here.move(8, :ice, 14, :design, [0])
+  here.move(8, :ice, hers, :design, [0])
+  expect here.street.pitch(:chestnuts) == hers
+  expect here.last().event is :moved(move) and move.vendor == :ice and move.motive == :making_do
+}

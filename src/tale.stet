@@ -6,6 +6,7 @@ import ./tales/vacancies
 import ./tales/noises
 import ./tales/shops
 import ./tales/meetings
+import ./tales/crowds
 
 pub type Turn =
   // tales/chestnuts.stet
@@ -114,6 +115,18 @@ pub type Turn =
   | canaries
   | clean_living
   | horse_served
+  // tales/crowds.stet
+  | meeting_the_bus
+  | bread_line_sermon
+  | bread_knives
+  | parrot_mimics
+  | borrowers
+  | under_the_clock
+  | serenades
+  | lamplight_readings
+  | lost_property
+  | cooling_the_soup
+  | rivet_futures
 
 // When a tale gets its chance: as a rivet lands on something, or at the end of a day.
 pub type Cue = strike(Target) | evening
@@ -148,7 +161,7 @@ pub data Tale {
 
 // When several tales could happen at once, the first in this list does.
 pub const all: List<Tale> =
-  chestnuts.tales + vacancies.tales + noises.tales + shops.tales + meetings.tales
+  chestnuts.tales + vacancies.tales + noises.tales + shops.tales + crowds.tales + meetings.tales
 
 pub fn of(turn: Turn) -> read Tale {
   all.first_where(tale => tale.turn == turn) else panic("every turn has a tale")
