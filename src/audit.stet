@@ -1,14 +1,15 @@
 // The closing audit, which ends by naming the rivet that mattered most.
+import ./cast { Vendor }
 import ./citing
 import ./fall
 import ./history { EntryId, History }
 import ./ledger { Catcher, Flaw }
 import ./prose { Page }
 import ./reckoning
-import ./site { Site }
+import ./site { Plan, Site, raise }
 import ./street { Street }
 import ./survey
-import ./tale
+import ./tale { Turn }
 import ./theories
 
 const runners_up = 4
@@ -120,6 +121,7 @@ fn write_verdict(edit page: Page, site: Site) {
       + "{fall.seconds(drop.floor).to_fixed(2)} seconds. To it we owe:"
   )
   page.lines(descent(history, winner))
+  page.paragraph(had_it_been_caught(site, winner))
   page.paragraph(
     "There are {site.ledger.total().driven.with_commas()} rivets in the building, and they are holding it up very nicely. I do not suppose that any of them will ever do as much."
   )
@@ -138,6 +140,59 @@ fn descent(history: History, root: EntryId) -> List<Text> {
   }
 
   if lines.is_empty() { ["  Nothing, but it was the first to do it."] } else { lines }
+}
+
+// Runs the whole job again with this rivet caught, and compares the two streets.
+fn had_it_been_caught(site: Site, root: EntryId) -> Text {
+  real = site.neighborhood.history
+  other = raise(Plan { ..site.plan, saved: real.rivet_behind(root).drop.number }).neighborhood
+  lost = only_in(real, other.history)
+  gained = only_in(other.history, real)
+  displaced = Vendor.all.count(vendor => {
+    other.street.pitch(vendor) != site.neighborhood.street.pitch(vendor)
+  })
+
+  var sentences: List<Text> = [
+    "As a check, I have worked the whole job over again on the supposition that it was caught.",
+  ]
+  if lost.is_empty() {
+    sentences.push(
+      "I find that other rivets would have seen to all of it in time. I prefer to think of it as the one that did not wait to be asked."
+    )
+  } else {
+    sentences.push(
+      "Other rivets do what they can, but they find people standing in other places. "
+        + "We go without {sample(lost)}."
+    )
+  }
+
+  if not gained.is_empty() {
+    sentences.push("We get instead {sample(gained)}, which I cannot picture.")
+  }
+
+  if displaced > 0 {
+    sentences.push(
+      "{prose.capitalized(prose.counted(displaced, "vendor ends", "vendors end"))} up in the wrong place."
+    )
+  }
+
+  sentences.join(" ")
+}
+
+// The tales that happen in one history and not in the other, in order.
+fn only_in(one: History, other: History) -> List<Turn> {
+  one.entries.filter_map(entry => {
+    if entry.event is :turned(turn) and not other.has(turn) { turn } else { none }
+  })
+}
+
+fn sample(turns: [Turn]) -> Text {
+  var titles: List<Text> = turns.first_items(4).map(turn => tale.of(turn).title)
+  if turns.size > titles.size {
+    titles.push(prose.counted(turns.size - titles.size, "thing more", "things more"))
+  }
+
+  prose.listed(titles)
 }
 
 fn title(history: History, id: EntryId) -> Text {

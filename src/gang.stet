@@ -81,7 +81,13 @@ pub fn Shift.heats(self) -> List<Size> {
 // The ledger's line for a rivet, and the particulars of its fall if it had one.
 pub data Outcome { rivet: Rivet, drop: Drop? }
 
-pub fn Shift.work(self, seed: Int, number: Int, minute: Size) -> Outcome {
+pub fn Shift.work(
+  self,
+  seed: Int,
+  number: Int,
+  minute: Size,
+  is_sure_catch: Bool = false,
+) -> Outcome {
   claim (result.drop is not none) == (result.rivet.fate is :dropped)
 
   var rng = luck.of(seed, :rivet(number))
@@ -94,7 +100,7 @@ pub fn Shift.work(self, seed: Int, number: Int, minute: Size) -> Outcome {
   throw = throw_feet(floor, rng.between(10, widest_span))
   wind = @weather.wind * (60 + floor) / 60 + rng.between(-3, 3)
   rivet.catcher = hand.catcher
-  if not rng.chance(chance_of_miss(throw, wind, hand)) {
+  if is_sure_catch or not rng.chance(chance_of_miss(throw, wind, hand)) {
     rivet.fate = drive(edit rng, forge_heat, throw, @weather)
     return Outcome { rivet, drop: none }
   }

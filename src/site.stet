@@ -7,7 +7,12 @@ import ./neighborhood { Neighborhood }
 
 pub type Floors = Int where 10 <= it <= fall.tallest
 
-pub data Plan { seed: Int, floors: Floors }
+pub data Plan {
+  seed: Int,
+  floors: Floors,
+  // the number of a rivet that's caught after all, to see what difference it made
+  saved: Int? = none,
+}
 
 pub fn Plan.days(self) -> Size { @floors * almanac.days_per_floor }
 
@@ -35,7 +40,8 @@ fn Site.hands(self, day: Size) -> List<gang.Hand> {
 }
 
 fn Site.heat_rivet(edit self, shift: Shift, minute: Size) {
-  outcome = shift.work(@plan.seed, @ledger.next_number(), minute)
+  number = @ledger.next_number()
+  outcome = shift.work(@plan.seed, number, minute, is_sure_catch: @plan.saved == number)
   @ledger.enter(outcome.rivet)
   if outcome.drop is some(drop) { @neighborhood.receive(drop, shift.weather, @ledger) }
 }

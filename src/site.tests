@@ -28,3 +28,15 @@ test "twenty floors after the saucepan, the nephew is the best catcher" {
 
   expect on_time >= 18
 }
+
+test "catching one rivet changes nothing before it, and takes away what it did" {
+  plan = Plan { seed: each(0..3), floors: 24 }
+  real = raise(plan).neighborhood.history
+  lighting = real.find(:stove_lit) else panic("the stove is lit")
+  number = real.rivet_behind(lighting).drop.number
+
+  other = raise(Plan { ..plan, saved: number }).neighborhood.history
+  expect other.entries[..lighting - 1] == real.entries[..lighting - 1]
+  expect not other.drops().any(drop => drop.number == number)
+  if other.find(:stove_lit) is some(id) { expect other.rivet_behind(id).drop.number > number }
+}
