@@ -128,7 +128,7 @@ fn write_verdict(edit page: Page, site: Site) {
 }
 
 // A numbered list of what followed from a rivet, in which each line says which lines led to it.
-fn descent(history: History, root: EntryId) -> List<Text> {
+pub fn descent(history: History, root: EntryId) -> List<Text> {
   var listed = List<EntryId>(), lines = List<Text>()
   for id, follows in reckoning.consequences(history, root) {
     if not follows { continue }

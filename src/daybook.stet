@@ -73,7 +73,7 @@ fn write_day(edit page: Page, site: Site, day: Size) {
   }
 }
 
-fn write_entry(edit page: Page, site: Site, id: EntryId) {
+pub fn write_entry(edit page: Page, site: Site, id: EntryId) {
   street = site.neighborhood.street
   history = site.neighborhood.history
   account = match history.entries[id].event {

@@ -25,3 +25,11 @@ test "a file that can't be saved is reported" with scenarios {
     expect failed.exit_code == 1 and failed.stderr.contains("no such file or folder")
   })
 }
+
+test "one rivet can be looked up, if there was such a rivet" with scenarios {
+  with_tool(() => {
+    expect run_command("--floors 10 --rivet 1200").stdout.starts_with("No. 1,200 was heated")
+    refused = run_command("--floors 10 --rivet 99999")
+    expect refused.exit_code == 2 and refused.stderr.contains("--rivet must be 1 to ")
+  })
+}
