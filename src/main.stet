@@ -3,6 +3,7 @@ import cli
 import io
 import ./daybook
 import ./inquiry
+import ./plate
 import ./site
 
 // Raises a skyscraper, and writes the daybook of the clerk who follows each dropped rivet down.
@@ -11,6 +12,7 @@ data Options {
   floors: site.Floors = 48,  // the tower's height
   rivet: Int?,  // account for this one rivet instead of writing the daybook
   out: cli.File?,  // save the text to this file instead of printing it
+  plate: cli.File?,  // also save a drawing of the tower and every fall to this file, as SVG
 }
 
 Options is cli.Cli { out as "-o --out" }
@@ -26,9 +28,25 @@ fn main() -> u8 {
     }
   }
 
-  io.save_or_print(options.out?.path(), add => add(text)) catch e {
-    return io.report(1, "rivets: {e}")
+  deliver(options, finished, text) catch e {
+    return match e {
+      cli.Error(mistake) => cli.report(mistake)
+      io.Error(failure) => io.report(1, "rivets: {failure}")
+    }
   }
 
   0
+}
+
+fn deliver(options: Options, finished: site.Site, text: Str) {
+  if options.plate is some(file) {
+    io.save_or_print(file.path(), add => add(plate.draw(finished)))
+
+    // Two names can only be compared once the file exists.
+    if options.out is some(out) and io.is_same_file(file.path(), out.path()) {
+      fail cli.invalid("rivets", "--out and --plate are the same file, which now holds the plate")
+    }
+  }
+
+  io.save_or_print(options.out?.path(), add => add(text))
 }

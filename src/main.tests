@@ -33,3 +33,12 @@ test "one rivet can be looked up, if there was such a rivet" with scenarios {
     expect refused.exit_code == 2 and refused.stderr.contains("--rivet must be 1 to ")
   })
 }
+
+test "the plate is saved beside the text, and never overwritten by it" with scenarios {
+  with_tool(() => {
+    expect run_command("--floors 10 --plate a.svg") == run_command("--floors 10")
+    expect (read_file("a.svg") else "").starts_with("<svg ")
+    expect run_command("--floors 10 --plate b.svg --out b.svg").exit_code == 2
+    expect read_file("b.svg") == read_file("a.svg")
+  })
+}
