@@ -6,6 +6,7 @@ import ./prose
 import ./reckoning
 import ./site { Site }
 import ./street
+import ./wanderings
 
 const style: Html = embed "plate_style.html"
 const headroom = 110  // feet of sky above the tower, for the derrick and the title
@@ -14,7 +15,7 @@ pub fn draw(site: Site) -> Text {
   history = site.neighborhood.history
   half = max(235, 15 + (history.drops().map(drop => drop.east().abs()).max() else 0))
   top = -fall.height(site.plan.floors) - headroom
-  bottom = 30
+  bottom = wanderings.bottom
 
   // The weightiest are drawn last, so that they lie on top.
   winner = reckoning.weightiest(history)
@@ -33,6 +34,7 @@ pub fn draw(site: Site) -> Text {
     {elevation.house_fronts(site.neighborhood.street)}
     {ground(half)}
     {falls}
+    {wanderings.chart(site)}
     {key(site, 14 - half, top + headroom - 36)}
     </svg>
     """

@@ -10,4 +10,7 @@ text { font-family: Georgia, 'Times New Roman', serif; fill: #f4f0e2 }
 .house { fill: #1b4168; stroke: #f4f0e2; stroke-width: 0.5; stroke-linejoin: round }
 .pane { fill: none; stroke: #9fc0de; stroke-width: 0.35 }
 .forge { fill: #f4f0e2 }
+.rule { stroke: #2c5580; stroke-width: 0.35 }
+.route { fill: none; stroke: currentColor; stroke-width: 1; stroke-linejoin: round }
+.thread text { font-size: 4.2px; text-anchor: middle; fill: currentColor; stroke: #12304f; stroke-width: 1.5; paint-order: stroke }
 </style>
