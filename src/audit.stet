@@ -167,7 +167,9 @@ fn had_it_been_caught(site: Site, root: EntryId) -> Text {
   }
 
   if not gained.is_empty() {
-    sentences.push("We get instead {sample(gained)}, which I cannot picture.")
+    sentences.push(
+      "We get {if lost.is_empty() { "besides" } else { "instead" }} {sample(gained)}, which I cannot picture."
+    )
   }
 
   if displaced > 0 {

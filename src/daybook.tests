@@ -103,7 +103,7 @@ test "the clerk has something to say of every rivet, and never makes the same re
     expect comment.starts_with("  ")
       and not comment.starts_with("  | ")
       and not comment.starts_with("  Evening.")
-    if not comment.contains("has removed from") and not comment.contains("No. ") {
+    if not comment.contains("has left the pitch") and not comment.contains("No. ") {
       expect not said.has(comment)
       said.add(comment)
     }

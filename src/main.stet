@@ -8,7 +8,7 @@ import ./site
 
 // Raises a skyscraper, and writes the daybook of the clerk who follows each dropped rivet down.
 data Options {
-  seed: Int = 1927,  // the job's number, which decides the street, the weather and the misses
+  seed: Int = 208,  // the job's number, which decides the street, the weather and the misses
   floors: site.Floors = 48,  // the tower's height
   rivet: Int?,  // account for this one rivet instead of writing the daybook
   out: cli.File?,  // save the text to this file instead of printing it

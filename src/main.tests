@@ -42,3 +42,15 @@ test "the plate is saved beside the text, and never overwritten by it" with scen
     expect read_file("b.svg") == read_file("a.svg")
   })
 }
+
+test "the default job tells the spec's story, in the spec's order" with scenarios {
+  with_tool(() => {
+    book = run_command("").stdout.words().list().join(" ")
+    after_stove = book.cut_text("The stove drew at once.").1 else panic("the stove is lit")
+    (to_saucepan, some(rest)) =
+      after_stove.cut_text("it went into the saucepan") else panic("he catches one")
+    expect to_saucepan.contains("Mrs. Bassi now has the pitch") and to_saucepan.count("| No. ") == 1
+    expect rest.contains("It is twenty floors since Nico caught")
+    expect rest.contains("The rivet that mattered most is therefore No. ")
+  })
+}

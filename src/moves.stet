@@ -3,16 +3,24 @@ import ./cast { Vendor }
 import ./history { EntryId, History, Move }
 import ./street { Street }
 
+const grumbles: [Str; 5] = [
+  "with some remarks",
+  "in three trips",
+  "by way of my hut, to tell me whose fault it is",
+  "saying that the light is better there anyway",
+  "with great dignity and a loose wheel",
+]
+
 pub fn describe(street: Street, history: History, id: EntryId, move: Move) -> Text {
   name = move.vendor.title
   to = street.fronts[move.to].title
   from = street.fronts[move.from else return "{name} now has the pitch by {to}."].title
-  plainly = "{name} has removed from the curb by {from} to the curb by {to}."
+  plainly = "{name} has left the pitch by {from} for one by {to}."
   match move.motive {
     :design => return plainly
     :making_do => return "But Mrs. Bassi is there, and will not be shifted. {name} makes do with the curb by {to}."
     :eviction =>
-      return "This turns out {name}, who has gone along to the curb by {to}, with some remarks."
+      return "This turns out {name}, who has gone along to {to}, {grumbles[id % grumbles.size]}."
     :fright | :hope => {}
   }
 
@@ -29,7 +37,7 @@ fn reasons(vendor: Vendor) -> List<Text> {
   match vendor {
     :chestnuts => []
     :umbrellas => [
-      "Mr. Zeller, the umbrella mender, observed that everyone near the spot looked up and wished for something over their heads. He has gone where the demand is.",
+      "Mr. Zeller observed that everyone near the spot looked up and wished for something over their heads. He has gone where the demand is.",
       "Mr. Zeller paced off the scorch mark, nodded, and went back for his stock.",
       "Mr. Zeller says that a man in his line must follow the weather, whatever it is made of.",
       "Mr. Zeller has moved again. He now keeps his stock packed, to save time.",
@@ -59,13 +67,13 @@ fn reasons(vendor: Vendor) -> List<Text> {
       "Madame Orsolya has consulted the spirits, and afterward, privately, my figures.",
     ]
     :cornet => [
-      "It fell in Mr. Lindqvist's hat, and was the largest thing he had been given all week. He took it as criticism.",
+      "It fell in the hat that Mr. Lindqvist puts out, and was the largest thing he had been given all week. He took it as criticism.",
       "It arrived on the beat, which unnerved Mr. Lindqvist, who never has.",
       "Mr. Lindqvist says that he has played through cabbages but there is a limit.",
       "Mr. Lindqvist marched off playing, so that it should look like a parade.",
     ]
     :papers => [
-      "Dot Feeney, newsgirl, aged twelve, saw that a crowd had gathered with nothing to read.",
+      "Dot Feeney, who is twelve, saw that a crowd had gathered with nothing to read.",
       "Dot Feeney was on the spot before it had stopped rolling. She says that news is where you stand.",
       "Dot Feeney holds that they never fall twice in one place. I showed her the figures, and she sold me a paper.",
       "Dot Feeney has followed the crowd, or got there first and let it form round her.",

@@ -18,6 +18,7 @@ pub fn on(history: History, id: EntryId, landing: Landing, seed: Int) -> Text {
 fn comparison(history: History, id: EntryId, landing: Landing) -> Text {
   east = landing.drop.east()
   nearest = history.landings()
+      .filter(other => other.target is not :saucepan)  // That one left no mark.
       .filter(
         other => other.drop.number < landing.drop.number and other.drop.lane == landing.drop.lane
       )
@@ -127,7 +128,7 @@ fn at_premises(premises: Premises) -> List<Text> {
     ]
     :pawnshop => [
       "Mr. Thrale put his glass to his eye, and said that the most he could do was four cents.",
-      "Through a banjo. Mr. Thrale says that it has improved the resale value.",
+      "Through the transom and into the till. Mr. Thrale rang up No Sale.",
     ]
     :music_rooms => [
       "On the sill, during a child's scales. It is the first time that she has got to the top so fast.",

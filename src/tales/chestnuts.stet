@@ -96,7 +96,7 @@ pub const tales: List<Tale> = [
     text: """
       Doyle, who was the best catcher on this gang for nine years by his own account, went down to
       have it out with the boy's family. He was given a bag of chestnuts and told to stand out of
-      the smoke. He has been back every evening since, to continue the complaint.
+      the smoke. He is to go back tomorrow and continue the complaint, and has bought a tie.
       """,
   },
   Tale {

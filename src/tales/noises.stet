@@ -155,7 +155,7 @@ pub const tales: List<Tale> = [
     title: "the parrot's place on the payroll",
     text: """
       As he cannot be stopped, Coolidge has been bought by the Company and taught to wait for a rivet.
-      He is a fifth of a second quicker than I am. I have charged him to Small Tools.
+      He is a fifth of a second quicker than I am. I have entered him under Small Tools.
       """,
   },
   Tale {

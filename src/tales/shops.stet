@@ -29,7 +29,7 @@ pub const tales: List<Tale> = [
     text: """
       I have had it out with Mr. Thrale. In future no rivet is to be sold without my certificate of
       its floor, wind and seconds. He finds that he can get four times as much with the certificate,
-      and has been an honest man for several days.
+      and is thinking of being honest in other lines as well.
       """,
   },
   Tale {
@@ -59,7 +59,7 @@ pub const tales: List<Tale> = [
     title: "the Inside-Out Roll",
     text: """
       Mr. Gruber now bakes each roll round a hot bolt. There is a line at six in the morning, largely
-      of persons with no teeth, who can at last hold the crust in reserve.
+      of persons with few teeth, who like to work up to a crust gradually.
       """,
   },
   Tale {
@@ -88,7 +88,7 @@ pub const tales: List<Tale> = [
     text: """
       Nobody knows the Alderman without his mustache. He has been standing about the street, being
       told by one person after another what they think of the Alderman. He has bought a notebook. I
-      recommended a ruling.
+      showed him how to rule it.
       """,
   },
   Tale {
