@@ -25,6 +25,10 @@ pub type History { pub readonly entries: List<Entry> }
 
 pub fn History.new() -> History { History { entries: [] } }
 
+pub spec fn History.landing_count(self) -> Int {
+  @entries.count(entry => entry.event is :landed(_))
+}
+
 // This is the only way to change a history, so a record never changes once it's written.
 pub fn History.add(edit self, entry: Entry) -> EntryId {
   require entry.causes.all(cause => cause < @entries.size)

@@ -15,10 +15,14 @@ const lots_in_sight = 4
 pub type Neighborhood { pub readonly street: Street, pub readonly history: History }
 
 pub fn Neighborhood.new(seed: Int) -> Neighborhood {
+  claim result.history.entries.is_empty()
+
   Neighborhood { street: Street.new(seed), history: History.new() }
 }
 
 pub fn Neighborhood.receive(edit self, drop: Drop, weather: Weather, ledger: Ledger) {
+  claim @history.landing_count() == (old @history).landing_count() + 1
+
   is_saucepan_out = @history.has(:lucky_spot) and not @history.has(:saucepan)
   landing = @street.receive(drop, is_saucepan_out)
   id = @history.add(Entry { day: drop.day, event: :landed(landing), causes: [] })
@@ -28,6 +32,8 @@ pub fn Neighborhood.receive(edit self, drop: Drop, weather: Weather, ledger: Led
 }
 
 pub fn Neighborhood.end_day(edit self, day: Size, weather: Weather, ledger: Ledger) {
+  claim @history.landing_count() == (old @history).landing_count()
+
   _ = @take_turn(:evening, Circumstances { day, weather, heat: none, ledger }, [])
 }
 
@@ -36,6 +42,8 @@ data Circumstances { day: Size, weather: Weather, heat: Int?, ledger: read Ledge
 
 // Lets the first tale happen that can, and returns whether there was one.
 fn Neighborhood.take_turn(edit self, cue: Cue, now: Circumstances, causes: [EntryId]) -> Bool {
+  claim @history.landing_count() == (old @history).landing_count()
+
   for tale in tale.all {
     if tale.cue != cue or @history.has(tale.turn) { continue }
     grounds = @grounds(tale, now, causes) else continue
@@ -104,6 +112,8 @@ fn Neighborhood.allows(self, effect: Effect) -> Bool {
 }
 
 fn Neighborhood.apply(edit self, effect: Effect, day: Size, cause: EntryId) {
+  claim @history.landing_count() == (old @history).landing_count()
+
   match effect {
     :moves(vendor, destination) => {
       wanted = @locate(destination) else panic("the effect was allowed")
@@ -135,6 +145,8 @@ fn Neighborhood.causes_of_strike(self, id: EntryId, landing: Landing) -> List<En
 }
 
 fn Neighborhood.follow_tempers(edit self, landing: Landing, causes: [EntryId]) {
+  claim @history.landing_count() == (old @history).landing_count()
+
   day = landing.drop.day
   lot = landing.lot else return
   if landing.target is :vendor(vendor) and vendor.temper is :wary {
@@ -186,6 +198,8 @@ fn Neighborhood.move(
   motive: Motive,
   causes: [EntryId],
 ) {
+  claim @history.landing_count() == (old @history).landing_count()
+
   from = @street.pitch(vendor)
   @street.vacate(vendor)
   to = if @street.holder(wanted)?.temper == :rooted { @nearest_free_pitch(wanted) } else { wanted }

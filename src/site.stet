@@ -21,6 +21,9 @@ pub type Site {
   pub readonly ledger: Ledger,
   pub readonly neighborhood: Neighborhood,
 }
+  // Every rivet that the ledger calls dropped has been followed down to the street.
+  claim @ledger.rivets.count(rivet => rivet.fate is :dropped)
+    == @neighborhood.history.landing_count()
 
 pub fn raise(plan: Plan) -> Site {
   var site = Site { plan, ledger: Ledger.new(), neighborhood: Neighborhood.new(plan.seed) }
