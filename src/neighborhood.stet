@@ -47,6 +47,8 @@ fn Neighborhood.take_turn(edit self, cue: Cue, now: Circumstances, causes: [Entr
   for tale in tale.all {
     if tale.cue != cue or @history.has(tale.turn) { continue }
     grounds = @grounds(tale, now, causes) else continue
+
+    // allow(slow-guard): an entry has only a few causes
     id = @history.add(Entry { day: now.day, event: :turned(tale.turn), causes: grounds })
     for effect in tale.effects { @apply(effect, now.day, id) }
     return true
@@ -119,6 +121,7 @@ fn Neighborhood.apply(edit self, effect: Effect, day: Size, cause: EntryId) {
       wanted = @locate(destination) else panic("the effect was allowed")
       @move(day, vendor, wanted, :design, [cause])
     }
+    // allow(slow-guard): the curb has only fifteen pitches
     :takes(vendor, premises) => @street.let_to(vendor, premises)
     :becomes(_, _) => {}  // This changes only what the clerk calls someone.
   }
@@ -205,13 +208,19 @@ fn Neighborhood.move(
   to = if @street.holder(wanted)?.temper == :rooted { @nearest_free_pitch(wanted) } else { wanted }
   evicted = @street.holder(to)
   if evicted is some(holder) { @street.vacate(holder) }
+
+  // allow(slow-guard): the curb has only fifteen pitches
   @street.place(vendor, to)
   if from == to { return }
 
   move = Move { vendor, from, to, motive: if to == wanted { motive } else { :making_do } }
+
+  // allow(slow-guard): an entry has only a few causes
   id = @history.add(Entry { day, event: :moved(move), causes })
   if evicted is some(holder) {
     refuge = Move { vendor: holder, from: to, to: @nearest_free_pitch(to), motive: :eviction }
+
+    // allow(slow-guard): the curb has only fifteen pitches
     @street.place(holder, refuge.to)
     _ = @history.add(Entry { day, event: :moved(refuge), causes: [id] })
   }
