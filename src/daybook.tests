@@ -1,5 +1,4 @@
 // These tests read the printed book as a suspicious auditor would, and believe only its figures.
-import arrays
 import ./site { Plan }
 
 fn book(seed: Int, floors: site.Floors = 48) -> Text { write(site.raise(Plan { seed, floors })) }
@@ -91,7 +90,7 @@ fn check_citations(text: Str) -> Int {
 }
 
 test "a citation agrees with the record of an earlier rivet" {
-  expect List.filled_by(8, seed => check_citations(book(seed))).sum() > 10
+  expect List.filled_by(8, seed => check_citations(book(seed))).sum() > 400
 }
 
 test "the clerk has something to say of every rivet, and never makes the same remark twice" {
@@ -116,7 +115,7 @@ test "the audit's totals are the sums of the floors' balances" {
   totals = text.lines().filter(line => line.contains(" ....")).map(line => figures(line)[0])
   [driven, burnt, cold, loose, dropped, unexplained, heated] = totals[..] else panic("seven lines")
   expect [heated, driven, burnt + cold + loose, dropped]
-    == arrays.map([0, 1, 2, 3], column => balances.sum(balance => balance[column]))
+    == List.filled_by(4, column => balances.sum(balance => balance[column]))
   expect unexplained == 0
 }
 
