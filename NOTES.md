@@ -18,3 +18,18 @@
 5. Nobody is ever hurt.
 6. No rivet mattered more than the one that the audit names.
 7. The same seed and height give the same book.
+
+## Other rules
+- With no seed, it's job 208, in which the chestnut seller's story goes just as the spec tells it.
+- The nephew catches the next rivet that he can run to once he's posted, on the evening that the
+  stove is lit. In other jobs, a few may fall first. His catch still counts as a drop.
+- He's named best catcher twenty floors after the saucepan, or later if the ledger doesn't yet show
+  that he misses the smallest share.
+- A floor takes four working days, and the forge is hoisted every sixth floor.
+- Seconds of fall are measured to the street, even if the rivet lands on a roof. Time spent lying on
+  a beam cools it, but isn't part of its fall.
+- A tale happens at most once in a job, and at most one happens in an evening.
+- A vendor's move counts as an event in the audit, and an event with several rivets behind it counts
+  in full for each.
+- The counts that the clerk gives for his theories are true. What "chance would give" is his own
+  rough figure.
