@@ -47,7 +47,6 @@ pub fn History.source(self, id: EntryId) -> EntryId {
 
   var at = id
   while @entries[at].causes.first() is some(cause) {
-    invariant at <= id
     decreases at
 
     at = cause

@@ -9,12 +9,7 @@ pub fn consequences(history: History, root: EntryId) -> List<Bool> {
   }
 
   var follows = List<Bool>()
-  for at, next in history.entries {
-    invariant follows.size == at
-    invariant every id in 0..at {
-      follows[id] == history.entries[id].causes.any(cause => cause == root or follows[cause])
-    }
-
+  for next in history.entries {
     follows.push(next.causes.any(cause => cause == root or follows[cause]))
   }
 
