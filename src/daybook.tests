@@ -1,42 +1,12 @@
 // These tests read the printed book as a suspicious auditor would, and believe only its figures.
+import ./reading { each_plan, figures, read_book }
 import ./site { Plan }
 
 fn book(seed: Int, floors: site.Floors = 48) -> Text { write(site.raise(Plan { seed, floors })) }
 
-// The numbers in some text, in order. Commas and decimal points are dropped, so 1.94 is 194.
-fn figures(text: Str) -> List<Int> {
-  text.words().filter_map(word => word.bytes.filter(byte => byte.is_digit()).to_int())
-}
-
-// A dropped rivet, as its record in the book has it.
-data Printed { number: Int, floor: Int, feet: Int, hundredths: Int, heat: Int, date: Text }
-
-fn printed_records(text: Str) -> List<Printed> {
-  var records = List<Printed>(), floor = 0, number = 0, date = ""
-  for line in text.lines() {
-    if line.ends_with("°F.") and not line.starts_with(" ") { date = line }
-    if line.starts_with("THE ") and line.contains(" FLOOR, ") { floor = figures(line)[0] }
-    if line.starts_with("  | No. ") { number = figures(line)[0] }
-    if line.starts_with("  | Fell ") {
-      expect line.contains("wind") and line.contains("°F")
-      found = figures(line)
-      records.push(Printed {
-        number,
-        floor,
-        feet: found[0],
-        hundredths: found[1],
-        heat: found[found.size - 1],
-        date,
-      })
-    }
-  }
-
-  records
-}
-
 test "every floor balances, and has a record for each rivet that it dropped" {
   text = book(each(0..4))
-  records = printed_records(text)
+  records = reading.records(text)
   balances = text.lines().filter(line => line.starts_with("Heated ")).map(line => figures(line))
   expect balances.size == 48
   for at, balance in balances {
@@ -47,7 +17,7 @@ test "every floor balances, and has a record for each rivet that it dropped" {
 }
 
 test "in the printed records, higher drops take longer" {
-  records = printed_records(book(5, 102))
+  records = reading.records(book(5, 102))
   expect records.size > 100
   for a in records {
     expect a.feet == 12 * a.floor
@@ -58,13 +28,107 @@ test "in the printed records, higher drops take longer" {
 test "every record says how near it came, and it's never within four feet" {
   text = book(each(0..4))
   clearances = text.lines().filter_map(line => line.cut_text("Nearest soul ").1)
-  expect clearances.size == printed_records(text).size
+  expect clearances.size == reading.records(text).size
   expect clearances.all(clearance => figures(clearance)[0] >= 4)
+}
+
+test "a record gives its own rivet's particulars" {
+  printed = read_book(each_plan())
+  for id, entry in printed.history.entries {
+    :landed(landing) = entry.event else continue
+    drop = landing.drop
+    record = printed.record(id)
+    expect record.number == drop.number and record.floor == drop.floor
+    expect record.clock == prose.clock(drop.minute) and record.catcher == drop.catcher.title
+    expect record.throw == drop.throw and record.lodged == drop.lodged
+    expect record.feet == 12 * drop.floor and record.hundredths == fall.hundredths(drop.floor)
+    expect record.heat == drop.heat and record.glow == fall.glow(drop.heat)
+    expect record.clearance == landing.clearance.feet
+  }
+}
+
+test "a record's wind blows from the side that the rivet was carried away from" {
+  printed = read_book(each_plan())
+  for id, entry in printed.history.entries {
+    :landed(landing) = entry.event else continue
+    drop = landing.drop
+    carried_east = drop.east_after(1.0) - gang.Drop { ..drop, wind: 0 }.east_after(1.0)
+    side = if carried_east > 0.0 { "W" } else { "E" }
+    expect printed.record(id).wind
+      == if carried_east == 0.0 { "no wind" } else { "wind {side} {drop.wind.abs()} mph" }
+  }
+}
+
+test "a record names the place that the opening survey puts under the rivet" {
+  printed = read_book(each_plan())
+  rows = printed.survey()
+  for id, entry in printed.history.entries {
+    :landed(landing) = entry.event else continue
+
+    // Fifteen lots of twenty-five feet, with the tower's middle at the middle of the eighth.
+    from_river = landing.drop.east() + 187
+    expect printed.record(id).place == match (from_river, landing.drop.lane) {
+      (..=-1, _) => "Past the west end"
+      (375.., _) => "Past the east end"
+      (_, :frontage) => "At {rows[from_river / 25].0}"
+      (_, :curb) => "On the curb by {rows[from_river / 25].0}"
+      (_, :roadway) => "In the road by {rows[from_river / 25].0}"
+    }
+  }
+}
+
+test "the opening survey is the street before any rivet fell" {
+  printed = read_book(each_plan())
+  found = Street.new(printed.site.plan.seed)
+  expect printed.survey().size == 15
+  for lot, (premises, keeper, vendor) in printed.survey() {
+    expect premises == found.fronts[lot].title and keeper == (found.fronts[lot].keeper else "-")
+    expect vendor == (found.holder(lot).map(holder => "{holder.title}, {holder.trade}") else "-")
+  }
+}
+
+test "each entry stands under its own floor, date and weather" {
+  printed = read_book(each_plan())
+  for id, entry in printed.history.entries {
+    weather = almanac.weather(printed.site.plan.seed, entry.day)
+    expect printed.passages[id].floor == entry.day / 4 + 1
+    expect printed.passages[id].date
+      == "{prose.full_date(entry.day)}. {prose.capitalized(weather.sky.name)}, {weather.air}°F."
+  }
+}
+
+test "each floor's heading, forge and balance are that floor's" {
+  printed = read_book(each_plan())
+  sections = printed.text.cut_text("CLOSING AUDIT").0.split_text("\n\n\nTHE ").list()
+  expect sections.size == 1 + printed.site.plan.floors
+  for floor in 1..sections.size {
+    section = sections[floor]
+    expect figures(section.lines()[0]) == [floor, 12 * floor]
+
+    below = (floor - 1) % 6
+    note = section.lines()[3]
+    expect figures(note) == [[35, 37, 42, 50, 59, 69][below]]
+    expect note.starts_with(match (floor, below) {
+      (1, _) => "Forge lit."
+      (_, 0) => "Forge hoisted"
+      else => "Forge {prose.in_words(below)} floor"
+    })
+
+    fates = printed.site.ledger.rivets
+      .filter(rivet => rivet.day / 4 + 1 == floor)
+      .map(rivet => rivet.fate)
+    expect figures(reading.between(section, "\nHeated ", ".")) == [
+      fates.size,
+      fates.count(fate => fate is :driven),
+      fates.count(fate => fate is :rejected(_)),
+      fates.count(fate => fate is :dropped),
+    ]
+  }
 }
 
 // Checks every "No. 4,112 (…)" against the records above it, and returns how many there were.
 fn check_citations(text: Str) -> Int {
-  records = printed_records(text)
+  records = reading.records(text)
   var recorded = Set<Int>(), checked = 0
   words = text.words().list()
   for at, word in words {
@@ -134,7 +198,7 @@ test "no blank is left unfilled" { expect not book(each(0..12)).contains("<") }
 
 test "the seed decides the book" {
   expect book(1, 12) == book(1, 12)
-  expect printed_records(book(1, 12)) != printed_records(book(2, 12))
+  expect reading.records(book(1, 12)) != reading.records(book(2, 12))
 }
 
 test "every line fits the page" {

@@ -1,0 +1,117 @@
+// Reads a printed book back, so that tests can set each passage beside the job that it tells of.
+// Nothing here calls the code that writes a passage.
+import ./daybook
+import ./history { EntryId, History }
+import ./site { Plan, Site }
+
+// The numbers in some text, in order. Commas and decimal points are dropped, so 1.94 is 194.
+pub fn figures(text: Str) -> List<Int> {
+  text.words().filter_map(word => word.bytes.filter(byte => byte.is_digit()).to_int())
+}
+
+// Undoes the line breaks and margins.
+pub fn flowed(text: Str) -> Text { text.words().list().join(" ") }
+
+pub fn between(text: Str, before: Str, after: Str) -> Text {
+  rest = text.cut_text(before).1 else panic("the text has the opening words")
+  (found, some(_)) = rest.cut_text(after) else panic("the text has the closing words")
+  found
+}
+
+// A dropped rivet, as its record in the book has it.
+pub data Record {
+  number: Int,
+  floor: Int,  // from the heading above it
+  date: Text,  // from the day's line above it
+  clock: Text,
+  throw: Int,
+  catcher: Text,
+  lodged: Int,
+  feet: Int,
+  hundredths: Int,
+  wind: Text,
+  heat: Int,
+  glow: Text,
+  place: Text,
+  clearance: Int,
+}
+
+// A record or an indented paragraph, with the floor and the day that it stands under.
+pub data Passage { floor: Int, date: Text, text: Text }
+
+fn passages(text: Str) -> List<Passage> {
+  var found = List<Passage>(), floor = 0, date = ""
+  for block in text.cut_text("CLOSING AUDIT").0.split_text("\n\n") {
+    if block.starts_with("\nTHE ") { floor = figures(block)[0] }
+    if block.ends_with("°F.") and not block.starts_with(" ") { date = block }
+    if floor > 0 and block.starts_with("  ") {
+      found.push(Passage { floor, date, text: flowed(block) })
+    }
+  }
+
+  found
+}
+
+fn Passage.record(self) -> Record {
+  [_, thrown, fell, landed] = @text.split('|').list()[..] else panic("a record has three lines")
+  Record {
+    number: figures(thrown)[0],
+    floor: @floor,
+    date: @date,
+    clock: between(thrown, ", ", " Thrown"),
+    throw: figures(between(thrown, "Thrown ", " ft"))[0],
+    catcher: between(thrown, " ft to ", "."),
+    lodged: if thrown.contains("Lay") { figures(between(thrown, "Lay ", " s on"))[0] } else { 0 },
+    feet: figures(between(fell, "Fell ", " ft"))[0],
+    hundredths: figures(between(fell, " ft in ", " s,"))[0],
+    wind: between(fell, " s, ", ". Arrived"),
+    heat: figures(between(fell, "Arrived at ", "°F"))[0],
+    glow: between(fell, "°F, ", "."),
+    place: between(landed, " ", ". Nearest"),
+    clearance: figures(between(landed, "Nearest soul ", " ft."))[0],
+  }
+}
+
+pub fn records(text: Str) -> List<Record> {
+  passages(text).filter(passage => passage.text.starts_with("|")).map(passage => passage.record())
+}
+
+pub data Book {
+  site: Site,
+  history: History,
+  text: Text,
+  passages: List<Passage>,      // one for each entry of the history
+  remarks: Map<EntryId, Text>,  // under the records of the rivets that nothing came of
+}
+
+// Panics unless the book has a passage for each entry of the history, and no others.
+pub fn read_book(plan: Plan) -> Book {
+  finished = site.raise(plan)
+  history = finished.neighborhood.history
+  text = daybook.write(finished)
+  var unread = passages(text).reversed(), found = List<Passage>(), remarks = Map<EntryId, Text>()
+  for id, entry in history.entries {
+    found.push(unread.pop() else panic("every entry is in the book"))
+    if entry.event is :landed(_) and not history.entries.any(later => later.causes.has(id)) {
+      remarks[id] = unread.pop()?.text else panic("an idle rivet has a remark")
+    }
+  }
+
+  if not unread.is_empty() { panic("the book tells of nothing else") }
+  Book { site: finished, history, text, passages: found, remarks }
+}
+
+// Runs a test on the default job, the shortest and tallest towers, and some between.
+pub fn each_plan() -> Plan {
+  (seed, floors) = each((208, 48), (1, 102), (2, 10), (3, 48), (4, 60), (5, 24), (-6, 48))
+  Plan { seed, floors }
+}
+
+pub fn Book.record(self, landing: EntryId) -> Record { @passages[landing].record() }
+
+// The rows of the opening survey, from west to east, as premises, keeper and vendor.
+pub fn Book.survey(self) -> List<(Text, Text, Text)> {
+  between(@text, "ON THE CURB\n", "\n\n")
+    .lines()
+    .map(row => (flowed(row[..21]), flowed(row[21..40]), flowed(row[40..])))
+}
