@@ -2,6 +2,7 @@
 // Nothing here calls the code that writes a passage.
 import ./daybook
 import ./history { EntryId, History }
+import ./prose
 import ./site { Plan, Site }
 
 // The numbers in some text, in order. Commas and decimal points are dropped, so 1.94 is 194.
@@ -72,6 +73,19 @@ fn Passage.record(self) -> Record {
   }
 }
 
+// The ways in which this record may be cited.
+pub fn Record.citations(self) -> List<Text> {
+  date = @date.words().list()
+  particulars: List<Text> = [
+    "{prose.ordinal(@floor)} floor",
+    "{@hundredths / 100}.{(@hundredths % 100).zero_pad(2)} seconds",
+    "{@heat.with_commas()} degrees",
+    "{date[1]} {date[2]}",
+  ]
+
+  particulars.map(particular => "No. {@number.with_commas()} ({particular})")
+}
+
 pub fn records(text: Str) -> List<Record> {
   passages(text).filter(passage => passage.text.starts_with("|")).map(passage => passage.record())
 }
@@ -101,11 +115,18 @@ pub fn read_book(plan: Plan) -> Book {
   Book { site: finished, history, text, passages: found, remarks }
 }
 
-// Runs a test on the default job, the shortest and tallest towers, and some between.
-pub fn each_plan() -> Plan {
-  (seed, floors) = each((208, 48), (1, 102), (2, 10), (3, 48), (4, 60), (5, 24), (-6, 48))
-  Plan { seed, floors }
-}
+// The default job, the shortest and tallest towers, and some between.
+pub const plans: List<Plan> = [
+  Plan { seed: 208, floors: 48 },
+  Plan { seed: 1, floors: 102 },
+  Plan { seed: 2, floors: 10 },
+  Plan { seed: 3, floors: 48 },
+  Plan { seed: 4, floors: 60 },
+  Plan { seed: 5, floors: 24 },
+  Plan { seed: -6, floors: 48 },
+]
+
+pub fn each_plan() -> Plan { plans[each(0..plans.size)] }
 
 pub fn Book.record(self, landing: EntryId) -> Record { @passages[landing].record() }
 

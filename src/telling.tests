@@ -1,0 +1,57 @@
+import ./reading { Book, flowed, read_book }
+
+// The tale in which the rivet fell that another tale's words are about.
+table subject(turn: Turn) -> Turn {
+  :best_catcher or :nico_hired => :saucepan
+  :lucky_chestnuts             => :stove_lit
+  :doomsday or :clapper_hung   => :bell_rung
+  :rivet_rag                   => :cornet_dented
+  :forgeries                   => :third_ball
+  :tin_umbrella                => :umbrella_holed
+  :daily_drop                  => :headline_burnt
+  :garden_blooms               => :weeds_burnt
+  else                         => turn
+}
+
+fn misses_to_date(book: Book, day: Size) -> Text {
+  forms = ["Doyle", "Lahache", "Nico"].map(name => {
+    his = book.site.ledger.rivets.filter(rivet => rivet.day <= day and rivet.catcher?.title == name)
+    "{name} {his.count(rivet => rivet.fate is :dropped)} in {his.size.with_commas()}"
+  })
+
+  "Throws missed: {forms[0]}, {forms[1]} and {forms[2]}."
+}
+
+// What a tale may say, with its blanks filled from the printed record of the rivet that it's about.
+fn fair_tellings(book: Book, id: EntryId, turn: Turn) -> List<Text> {
+  words = flowed(tale.of(turn).text)
+  if not words.contains("<") { return [words] }
+
+  struck = book.history.find(subject(turn)) else panic("the subject has happened")
+  record = book.record(struck - 1)
+  record.citations().map(citation => {
+    words
+      .replace("<rivet>", citation)
+      .replace("<heat>", record.heat.with_commas())
+      .replace("<seconds>", "{record.hundredths / 100}.{(record.hundredths % 100).zero_pad(2)}")
+      .replace("<floors>", prose.in_words(book.passages[id].floor - record.floor))
+      .replace("<form>", misses_to_date(book, book.history.entries[id].day))
+  })
+}
+
+test "a tale's blanks are filled from the record of the rivet that it's about" {
+  var untold = tale.all.filter(tale => tale.text.contains("<")).map(tale => tale.turn)
+  for plan in reading.plans {
+    book = read_book(plan)
+    for id, entry in book.history.entries {
+      :turned(turn) = entry.event else continue
+      hour = if tale.of(turn).cue is :evening { "Evening. " } else { "" }
+      told = book.passages[id].text
+      expect fair_tellings(book, id, turn).any(telling => told.starts_with(hour + telling))
+      untold.retain(other => other != turn)
+    }
+  }
+
+  // If a new tale with a blank is left here, add a plan in which it happens.
+  expect untold == []
+}
