@@ -1,0 +1,172 @@
+// These tests work out each statement of the closing audit afresh, from the ledger and the history.
+import ./reading { Book, between, each_plan, figures, flowed, read_book }
+
+// Short jobs that end in the rarer verdicts: a tie, a winner that only prevented things, one that
+// made no difference, and one that prevented nothing.
+const rare_plans: List<Plan> = [
+  Plan { seed: 17, floors: 10 },
+  Plan { seed: 4, floors: 10 },
+  Plan { seed: 9, floors: 10 },
+  Plan { seed: 10, floors: 10 },
+]
+
+fn Book.verdict(self) -> Text {
+  flowed(@text.cut_text("THE RIVET THAT MATTERED MOST").1 else panic("there's a verdict"))
+}
+
+// The entries that follow from a landing, in order.
+fn descendants(history: History, root: EntryId) -> List<EntryId> {
+  var family: List<EntryId> = [root]
+  for id, entry in history.entries {
+    if entry.causes.any(cause => family.has(cause)) { family.push(id) }
+  }
+
+  family[1..]
+}
+
+// The landings, with those that led to most first, and the earlier first on a tie.
+fn ranking(history: History) -> List<EntryId> {
+  List
+    .filled_by(history.entries.size, id => EntryId(id))
+    .filter(id => history.entries[id].event is :landed(_))
+    .sorted_by(id => (-descendants(history, id).size, id))
+}
+
+fn Book.name_of(self, id: EntryId) -> Text {
+  date = @passages[id].date.words().list()
+  match @history.entries[id].event {
+    :landed(_) => panic("a landing follows from nothing")
+    :moved(move) => "{move.vendor.title}'s move of {date[1]} {date[2]}"
+    :turned(turn) => tale.of(turn).title
+  }
+}
+
+test "the topping out names the last rivet that was driven" {
+  book = read_book(each_plan())
+  said = flowed(between(book.text, "Topped out on ", "\n\n"))
+  number = figures(between(said, "was No. ", ", caught"))[0]
+  rivet = book.site.ledger.rivets[number - 1]
+  expect rivet.fate == :driven
+  expect not book.site.ledger.rivets[number..].any(later => later.fate is :driven)
+  expect said.starts_with(
+    "{prose.full_date(rivet.day)}, at {(12 * book.site.plan.floors).with_commas()} feet,"
+  )
+  expect said.contains("caught by {rivet.catcher?.title else ""} at {prose.clock(rivet.minute)} ")
+}
+
+test "each flaw and each catcher has its own count" {
+  book = read_book(each_plan())
+  rivets = book.site.ledger.rivets
+  for (flaw, label) in [(Flaw.burnt, "burnt"), (:cold, "gone cold"), (:loose, "found loose")] {
+    expect figures(between(book.text, "  Rejected, {label} ", "\n"))
+      == [rivets.count(rivet => rivet.fate == :rejected(flaw))]
+  }
+
+  for catcher in Catcher.all {
+    throws = rivets.count(rivet => rivet.catcher == catcher)
+    misses = reading.records(book.text).count(record => record.catcher == catcher.title)
+    line = book.text.lines().first_where(line => line.starts_with("  {catcher.title} missed "))
+    expect (line is none) == (throws == 0)
+    if line is some(found) { expect figures(found) == [misses, throws] }
+  }
+
+  expect book.verdict()
+    .contains("There are {rivets.count(rivet => rivet.fate is :driven).with_commas()} rivets in")
+}
+
+test "the nearest miss is the nearest in the records" {
+  book = read_book(each_plan())
+  nearest = reading.records(book.text).map(record => record.clearance).min() else 0
+  expect flowed(book.text)
+    .contains("hurt: none. No rivet came nearer to anybody than {prose.in_words(nearest)} feet.")
+}
+
+test "the standings and the winner are what a recount gives" {
+  var ties = 0
+  for plan in reading.plans + rare_plans {
+    book = read_book(plan)
+    ranked = ranking(book.history)
+    lines = ranked.first_items(5).map(id => {
+      followed = descendants(book.history, id)
+      first = followed.first().map(next => book.name_of(next)) else "nothing"
+      "No. {book.record(id).number.with_commas()}: {followed.size}, beginning with {first}."
+    })
+
+    expect between(book.verdict(), "are these. ", " The rivet that") == lines.join(" ")
+
+    winner = book.record(ranked[0])
+    is_tied = descendants(book.history, ranked[0]).size == descendants(book.history, ranked[1]).size
+    if is_tied { ties += 1 }
+    expect between(book.verdict(), "is therefore", " To it we owe:")
+      == "{if is_tied { ", by seniority," } else { "" }} {winner.citations()[0]}, "
+        + "which {winner.catcher} missed at {winner.clock} on {winner.date.cut('.').0}. "
+        + "Its working life was {(F64(winner.hundredths) / 100.0).to_fixed(2)} seconds."
+  }
+
+  expect ties > 0
+}
+
+test "what we owe to the winner is all that follows from it, each with the lines that led to it" {
+  book = read_book(each_plan())
+  owed = descendants(book.history, ranking(book.history)[0])
+  lines = List.filled_by(owed.size, at => {
+    parents = List
+      .filled_by(at, earlier => earlier)
+      .filter(earlier => book.history.entries[owed[at]].causes.has(owed[earlier]))
+      .map(earlier => "{earlier + 1}")
+    from = if parents.is_empty() { "" } else { ", from {prose.listed(parents)}" }
+    "{at + 1}. {prose.capitalized(book.name_of(owed[at]))}{from}."
+  })
+
+  expect between(book.verdict(), "To it we owe: ", " As a check") == lines.join(" ")
+}
+
+fn Book.tales(self) -> List<Text> {
+  @history.entries.filter_map(entry => {
+    :turned(turn) = entry.event else return none
+    tale.of(turn).title
+  })
+}
+
+// The clerk names four things, and counts the rest.
+fn summary(titles: [Text]) -> Text {
+  if titles.size <= 4 { return prose.listed(titles) }
+  rest = if titles.size == 5 { "one thing" } else { "{prose.in_words(titles.size - 4)} things" }
+  "{titles[..4].join(", ")} and {rest} more"
+}
+
+test "had the winner been caught, we lose what only the real job has, and gain the reverse" {
+  var outcomes = Set<(Bool, Bool)>()
+  for plan in reading.plans + rare_plans {
+    book = read_book(plan)
+    number = book.record(ranking(book.history)[0]).number
+    other = read_book(Plan { ..plan, saved: number })
+    expect not reading.records(other.text).any(record => record.number == number)
+
+    lost = book.tales().filter(title => not other.tales().has(title))
+    gained = other.tales().filter(title => not book.tales().has(title))
+    outcomes.add((lost.is_empty(), gained.is_empty()))
+    said = between(book.verdict(), "that it was caught. ", "There are ")
+    expect said.starts_with("I find that other rivets would have seen to") == lost.is_empty()
+    expect said.contains("We go without {summary(lost)}.") == not lost.is_empty()
+    expect said.contains("We get ") == not gained.is_empty()
+    if not gained.is_empty() {
+      how = if lost.is_empty() { "besides" } else { "instead" }
+      expect said.contains("We get {how} {summary(gained)}, which")
+    }
+
+    here = book.site.neighborhood.street
+    there = other.site.neighborhood.street
+    displaced = Vendor.all.count(vendor => {
+      here.pitch(vendor) != there.pitch(vendor) or here.tenancy(vendor) != there.tenancy(vendor)
+    })
+
+    expect said.contains(" in the wrong place.") == (displaced > 0)
+    if displaced > 0 {
+      expect said.contains(". {prose.capitalized(prose.in_words(displaced))} vendor")
+    }
+  }
+
+  // The plans have to reach each wording: with and without a loss, and with and without a gain.
+  expect outcomes.size == 4
+}
