@@ -50,13 +50,17 @@ table excuse(theory: Theory) -> Str {
 
 pub data Score { theory: Theory, hits: Size, drops: Size }
 
-pub fn score(theory: Theory, drops: [Drop]) -> Score {
-  var hits = 0
-  for at in 0..drops.size {
+// Counts the rivets from floor `since` up. Pass the earlier ones too, since a theory may compare a
+// rivet with the one before it.
+pub fn score(theory: Theory, drops: [Drop], since: Floor = 1) -> Score {
+  var hits = 0, tried = 0
+  for at, drop in drops {
+    if drop.floor < since { continue }
+    tried += 1
     if theory.is_borne_out(drops, at) { hits += 1 }
   }
 
-  Score { theory, hits, drops: drops.size }
+  Score { theory, hits, drops: tried }
 }
 
 // How far the score is above chance, in standard deviations.
@@ -109,7 +113,7 @@ pub fn musings(drops: [Drop], held: [Conviction], floor: Floor) -> List<Text> {
   held.filter_map(conviction => {
     if floor == conviction.floor { return proposal(score(conviction.theory, seen)) }
     if floor != conviction.floor + floors_on_trial { return none }
-    review(score(conviction.theory, seen.filter(drop => drop.floor >= conviction.floor)))
+    review(score(conviction.theory, seen, since: conviction.floor))
   })
 }
 
