@@ -1,0 +1,219 @@
+// Replays a job's history on a plain model of the street, and asks of each entry whether the street
+// as it then stood could have led to it. Nothing here calls neighborhood.stet's rules.
+import ./almanac
+import ./cast { Premises, Target, Vendor }
+import ./fall
+import ./gang { Drop }
+import ./history { Entry, EntryId, Move }
+import ./reading { each_plan }
+import ./site { Plan, Site }
+import ./street { Landing, Street }
+import ./tale { Need, Tale, Turn }
+
+// The street just before an entry.
+data Scene {
+  site: read Site,
+  past: List<Entry> = [],
+  pitches: Map<Vendor, Int>,
+  tenants: Map<Vendor, Premises> = Map(),
+  last_moves: Map<Vendor, EntryId> = Map(),
+  lettings: Map<Premises, EntryId> = Map(),
+  told: Map<Turn, EntryId> = Map(),
+}
+
+fn Scene.new(site: Site) -> Scene {
+  var pitches = Map<Vendor, Int>()
+  for (vendor, lot) in Street.new(site.plan.seed).pitches() { pitches[vendor] = lot }
+  Scene { site, pitches }
+}
+
+fn Scene.play(edit self, entry: Entry) {
+  id = @past.size
+  match entry.event {
+    :landed(_) => {}
+    :moved(move) => {
+      @pitches[move.vendor] = move.to
+      @last_moves[move.vendor] = id
+    }
+    :turned(turn) => {
+      @told[turn] = id
+      for effect in tale.of(turn).effects {
+        :takes(vendor, premises) = effect else continue
+        _ = @pitches.swap_remove(vendor)
+        @tenants[vendor] = premises
+        @lettings[premises] = id
+      }
+    }
+  }
+
+  @past.push(entry)
+}
+
+fn Scene.lot_of(self, premises: Premises) -> Int {
+  @site.neighborhood.street.fronts.find(premises) else panic("all the premises are in the street")
+}
+
+fn Scene.holder(self, lot: Int) -> Vendor? {
+  Vendor.all.filter(vendor => @pitches.get(vendor) == lot).first()
+}
+
+fn east_of(lot: Int) -> Int { 25 * (lot - 7) }
+
+// Mrs. Bassi goes from fifty feet east to fifty feet west and back, every fifty minutes.
+fn cart_east(minute: Int) -> Int {
+  if minute % 50 <= 25 { 50 - 4 * (minute % 50) } else { 4 * (minute % 50) - 150 }
+}
+
+fn Scene.target(self, drop: Drop) -> Target {
+  east = drop.east()
+  if east < -187 { return :river }
+  if east > 187 { return :railway }
+  if @told.has(:lucky_spot) and not @told.has(:saucepan) {
+    seconds = F64(drop.throw) / 40.0 + F64(drop.lodged) + fall.seconds(drop.floor)
+    if F64((east - east_of(@pitches[:chestnuts])).abs()) <= 24.0 * seconds { return :saucepan }
+  }
+
+  lot = (east + 187) / 25
+  if drop.lane is :frontage { return :premises(@site.neighborhood.street.fronts[lot]) }
+  if not @pitches.has(:chestnuts) and (cart_east(drop.minute) - east).abs() <= 20 {
+    return :vendor(:chestnuts)
+  }
+
+  if drop.lane is :roadway { return :roadway }
+  if @holder(lot) is some(vendor) { :vendor(vendor) } else { :bare_curb }
+}
+
+// Where each vendor and each keeper is, in feet east and feet out from the house fronts.
+fn Scene.people(self, minute: Int) -> List<(Int, Int)> {
+  vendors = Vendor.all.map(vendor => match (@tenants.get(vendor), @pitches.get(vendor)) {
+    (some(premises), _) => (east_of(@lot_of(premises)), 0)
+    (none, some(lot)) => (east_of(lot), 12)
+    (none, none) => (cart_east(minute), 12)
+  })
+
+  kept = Premises.all.filter(premises => premises.keeper is not none)
+  vendors + kept.map(premises => (east_of(@lot_of(premises)), 0))
+}
+
+fn Scene.clearance(self, landing: Landing) -> Int {
+  if landing.target is :saucepan { return 4 }
+  out = match landing.drop.lane {
+    :frontage => 0
+    :curb => 12
+    :roadway => 30
+  }
+
+  distances = @people(landing.drop.minute).map(((east, across)) => {
+    ((east - landing.drop.east()).pow(2) + (across - out).pow(2)).isqrt()
+  })
+
+  // Whoever is nearer than four feet steps back to that.
+  max(4, distances.min() else panic("there are people in the street"))
+}
+
+// The move that brought a vendor, if any did, provided that it's three days old.
+fn Scene.arrival(self, vendor: Vendor, day: Int) -> List<EntryId>? {
+  move = @last_moves.get(vendor) else return []
+  if day >= @past[move].day + 3 { [move] } else { none }
+}
+
+// The entries to thank for a need, or none if it isn't met.
+fn Scene.thanks(self, need: Need, day: Size, heat: Int?) -> List<EntryId>? {
+  weather = almanac.weather(@site.plan.seed, day)
+  (is_met, causes): (Bool, List<EntryId>) = match need {
+    :after(turn, days) => (day >= @past[try @told.get(turn)].day + days, [@told[turn]])
+    :unless(turn) => (not @told.has(turn), [])
+    :let_to_another(premises) => (true, [try @lettings.get(premises)])
+    :beside(one, other) => (
+      ((try @pitches.get(one)) - (try @pitches.get(other))).abs() == 1,
+      (try @arrival(one, day)) + (try @arrival(other, day)),
+    )
+    :at_door(vendor, premises) =>
+      (((try @pitches.get(vendor)) - @lot_of(premises)).abs() <= 1, try @arrival(vendor, day))
+    :dry => (weather.sky is :clear | :overcast | :fog, [])
+    :frost => (weather.air <= 32, [])
+    :springtime => (almanac.date(day).month is 4 | 5, [])
+    :hotter_than(least) => ((try heat) > least, [])
+    :nephew_leads => (@site.ledger.is_best(:nico, day), [])
+  }
+
+  if is_met { causes } else { none }
+}
+
+fn Scene.can_carry_out(self, effect: tale.Effect) -> Bool {
+  match effect {
+    :moves(vendor, :next_to(other)) => not @tenants.has(vendor) and @pitches.has(other)
+    :moves(vendor, _) => not @tenants.has(vendor)
+    :takes(vendor, premises) => not @tenants.has(vendor) and not @lettings.has(premises)
+    :becomes(_, _) => true
+  }
+}
+
+// The entry for the first tale that's due on this cue, if any is.
+fn Scene.due(self, cue: tale.Cue, day: Size, heat: Int?, struck_by: [EntryId]) -> Entry? {
+  for candidate in tale.all {
+    if candidate.cue != cue or @told.has(candidate.turn) { continue }
+    if not candidate.effects.all(effect => @can_carry_out(effect)) { continue }
+    if not candidate.needs.all(need => @thanks(need, day, heat) is not none) { continue }
+    var causes = copy struck_by
+    for need in candidate.needs {
+      for cause in @thanks(need, day, heat) else [] { causes.push_unique(cause) }
+    }
+
+    if not causes.is_empty() { return Entry { day, event: :turned(candidate.turn), causes } }
+  }
+
+  none
+}
+
+// A strike is owed to the rivet, and to the move that put the vendor under it.
+fn Scene.strike_causes(self, landing: Landing) -> List<EntryId> {
+  if landing.target is :vendor(vendor) and @last_moves.get(vendor) is some(move) {
+    return [@past.size - 1, move]
+  }
+
+  [@past.size - 1]
+}
+
+test "each rivet finds what was under it, and is measured to the nearest of all the people" {
+  finished = site.raise(each_plan())
+  var scene = Scene.new(finished)
+  for entry in finished.neighborhood.history.entries {
+    if entry.event is :landed(landing) {
+      expect landing.target == scene.target(landing.drop)
+      expect landing.clearance.feet == scene.clearance(landing)
+    }
+
+    scene.play(entry)
+  }
+}
+
+test "a tale happens just when the street is ready for it, and is owed to what made it ready" {
+  finished = site.raise(each_plan())
+  var scene = Scene.new(finished), expected = List<Entry>()
+  entries = finished.neighborhood.history.entries
+  for day in 0..finished.plan.days() {
+    var is_evening = false
+    for entry in entries.filter(entry => entry.day == day) {
+      if entry.event is :turned(turn) and tale.of(turn).cue is :evening {
+        expect not is_evening and entry == scene.due(:evening, day, none, [])
+        is_evening = true
+        expected.push(entry)
+      }
+
+      scene.play(entry)
+      :landed(landing) = entry.event else continue
+      expect not is_evening
+      causes = scene.strike_causes(landing)
+      if scene.due(:strike(landing.target), day, landing.drop.heat, causes) is some(due) {
+        expect entries.get(scene.past.size) == due
+        expected.push(due)
+      }
+    }
+
+    if not is_evening { expect scene.due(:evening, day, none, []) is none }
+  }
+
+  expect scene.past == entries
+  expect entries.filter(entry => entry.event is :turned(_)) == expected
+}
