@@ -4,17 +4,17 @@ import ./almanac
 import ./cast { Premises, Target, Vendor }
 import ./fall
 import ./gang { Drop }
-import ./history { Entry, EntryId, Move }
+import ./history { Entry, EntryId, Motive, Move }
 import ./reading { each_plan }
 import ./site { Plan, Site }
-import ./street { Landing, Street }
+import ./street { Landing, Lot, Street }
 import ./tale { Need, Tale, Turn }
 
 // The street just before an entry.
 data Scene {
   site: read Site,
   past: List<Entry> = [],
-  pitches: Map<Vendor, Int>,
+  pitches: Map<Vendor, Lot>,
   tenants: Map<Vendor, Premises> = Map(),
   last_moves: Map<Vendor, EntryId> = Map(),
   lettings: Map<Premises, EntryId> = Map(),
@@ -22,9 +22,7 @@ data Scene {
 }
 
 fn Scene.new(site: Site) -> Scene {
-  var pitches = Map<Vendor, Int>()
-  for (vendor, lot) in Street.new(site.plan.seed).pitches() { pitches[vendor] = lot }
-  Scene { site, pitches }
+  Scene { site, pitches: Map.of_pairs(Street.new(site.plan.seed).pitches()) }
 }
 
 fn Scene.play(edit self, entry: Entry) {
@@ -216,4 +214,101 @@ test "a tale happens just when the street is ready for it, and is owed to what m
 
   expect scene.past == entries
   expect entries.filter(entry => entry.event is :turned(_)) == expected
+}
+
+// The free pitch with the lowest score, and the westernmost of those.
+fn Scene.best_free_pitch(self, score: fn(Lot) -> Int) -> Lot {
+  List.filled_by(15, lot => Lot(lot)).filter(lot => @holder(lot) is none).min_by(lot => score(lot))
+    else panic("there are more pitches than vendors")
+}
+
+// The entries for a vendor's going after a pitch, and for anyone whom that turns out.
+fn Scene.removal(
+  self,
+  vendor: Vendor,
+  wanted: Lot,
+  motive: Motive,
+  causes: [EntryId],
+) -> List<Entry> {
+  day = @past[@past.size - 1].day
+  var scene = copy self
+  from = scene.pitches.swap_remove(vendor)
+  is_hers = scene.holder(wanted) == :chestnuts
+  to = if is_hers { scene.best_free_pitch(lot => (lot - wanted).abs()) } else { wanted }
+  if from == to { return [] }
+
+  move = Move { vendor, from, to, motive: if is_hers { :making_do } else { motive } }
+  arrival = Entry { day, event: :moved(move), causes }
+  evicted = scene.holder(to) else return [arrival]
+  refuge = scene.best_free_pitch(lot => (lot - to).abs())
+  eviction = Move { vendor: evicted, from: to, to: refuge, motive: :eviction }
+  [arrival, Entry { day, event: :moved(eviction), causes: [@past.size] }]
+}
+
+fn Scene.moves_for_tale(self, turn: Turn) -> List<Entry> {
+  tale.of(turn).effects.flat_map(effect => {
+    :moves(vendor, destination) = effect else return []
+    wanted: Lot = match destination {
+      :outside(premises) => @lot_of(premises)
+      :next_to(neighbor) => (@pitches[neighbor] - 1).abs()
+      :where_it_fell(strike) => {
+        :landed(landing) = @past[@told[strike] - 1].event else panic("a strike follows its rivet")
+        (landing.drop.east() + 187) / 25
+      }
+    }
+
+    @removal(vendor, wanted, :design, [@past.size - 1])
+  })
+}
+
+fn Scene.moves_for_near_miss(self, landing: Landing) -> List<Entry> {
+  here = landing.lot else return []
+  if landing.target is :vendor(vendor) and vendor.temper is :wary {
+    // One fall more outweighs any distance.
+    quietest = @best_free_pitch(lot => {
+      falls = @past.count(entry => entry.event is :landed(other) and other.lot == lot)
+      100 * falls - (lot - here).abs()
+    })
+
+    return @removal(vendor, quietest, :fright, @strike_causes(landing))
+  }
+
+  if landing.target is not :bare_curb { return [] }
+  tempted = Vendor.all
+      .filter(vendor => vendor.temper is :hopeful and @pitches.has(vendor))
+      .filter(vendor => (@pitches[vendor] - here).abs() <= 4)
+      .filter(vendor => {
+        move = @last_moves.get(vendor) else return true
+        landing.drop.day >= @past[move].day + 24
+      })
+      .min_by(vendor => (@pitches[vendor] - here).abs())
+    else return []
+  var causes: List<EntryId> = [@past.size - 1]
+  if @last_moves.get(tempted) is some(id) and @past[id].event is :moved(move) {
+    if move.from is some(from) and (from - here).abs() > 4 { causes.push(id) }
+  }
+
+  @removal(tempted, here, :hope, causes)
+}
+
+test "vendors move just as the tales and their tempers say, and for no other reason" {
+  finished = site.raise(each_plan())
+  var scene = Scene.new(finished)
+  entries = finished.neighborhood.history.entries
+  expect entries[0].event is :landed(_)
+  for id, entry in entries {
+    scene.play(entry)
+    due = match entry.event {
+      :moved(_) => continue
+      :turned(turn) => scene.moves_for_tale(turn)
+      :landed(landing) => {
+        starts_tale =
+          entries.get(id + 1) is some(next) and next.event is :turned(_) and next.causes[0] == id
+        if starts_tale { [] } else { scene.moves_for_near_miss(landing) }
+      }
+    }
+
+    rest = entries[id + 1..]
+    expect rest[..rest.find_where(later => later.event is not :moved(_)) else rest.size] == due
+  }
 }
