@@ -13,6 +13,8 @@ const days_to_be_noticed = 3
 const lots_in_sight = 4
 
 pub type Neighborhood { pub readonly street: Street, pub readonly history: History }
+  // No move loses a vendor, so the whistle always finds him.
+  claim @street.has_everybody()
 
 pub fn Neighborhood.new(seed: Int) -> Neighborhood {
   claim result.history.entries.is_empty()
@@ -205,7 +207,12 @@ fn Neighborhood.move(
 
   from = @street.pitch(vendor)
   @street.vacate(vendor)
-  to = if @street.holder(wanted)?.temper == :rooted { @nearest_free_pitch(wanted) } else { wanted }
+  to = if @street.holder(wanted)?.temper == :rooted {
+    @street.nearest_free_pitch(wanted)
+  } else {
+    wanted
+  }
+
   evicted = @street.holder(to)
   if evicted is some(holder) { @street.vacate(holder) }
 
@@ -218,15 +225,15 @@ fn Neighborhood.move(
   // allow(slow-guard): an entry has only a few causes
   id = @history.add(Entry { day, event: :moved(move), causes })
   if evicted is some(holder) {
-    refuge = Move { vendor: holder, from: to, to: @nearest_free_pitch(to), motive: :eviction }
+    refuge = Move {
+      vendor: holder,
+      from: to,
+      to: @street.nearest_free_pitch(to),
+      motive: :eviction,
+    }
 
     // allow(slow-guard): the curb has only fifteen pitches
     @street.place(holder, refuge.to)
     _ = @history.add(Entry { day, event: :moved(refuge), causes: [id] })
   }
-}
-
-fn Neighborhood.nearest_free_pitch(self, to: Lot) -> Lot {
-  @street.free_pitches().min_by(lot => (lot - to).abs())
-    else panic("there are more pitches than vendors")
 }

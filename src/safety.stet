@@ -31,6 +31,12 @@ pub proof fn there_is_time_to_step_clear(floor: Floor) {
 pub type Clearance { pub readonly feet: Int }
   claim @feet >= 4
 
+// Whether someone who stood here, and heard the whistle, ended at least this far from the rivet.
+pub spec fn Clearance.covers(self, stand: Spot, impact: Spot) -> Bool {
+  end = step_clear(stand, impact)
+  (end.east - impact.east).power(2) + (end.across - impact.across).power(2) >= @feet * @feet
+}
+
 fn clearance_of(stand: Spot, impact: Spot) -> Clearance {
   Clearance { feet: distance_squared(step_clear(stand, impact), impact).isqrt() }
 }
@@ -38,6 +44,7 @@ fn clearance_of(stand: Spot, impact: Spot) -> Clearance {
 // Blows the whistle, and measures the distance from the rivet to the nearest of the crowd.
 pub fn scatter(crowd: [Spot], impact: Spot) -> Clearance {
   require not crowd.is_empty()
+  claim every stand in crowd { result.covers(stand, impact) }
 
   crowd.map(stand => clearance_of(stand, impact)).min_by(clearance => clearance.feet)
     else panic("there's somebody in the crowd")

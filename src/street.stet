@@ -33,21 +33,42 @@ pub type Street {
   tenants: Map<Vendor, Premises>,       // the vendors who have left the curb
   curb: List<Vendor?>,                  // by lot
 }
+  claim @fronts.size == lot_count and @curb.size == lot_count
+  claim every premises: Premises { @fronts.has(premises) }
+
+// Whether a vendor is somewhere in the street. Only the chestnut seller can do without a place.
+pub spec fn Street.has(self, vendor: Vendor) -> Bool {
+  vendor is :chestnuts or @tenants.has(vendor) or @curb.has(vendor)
+}
+
+pub spec fn Street.has_everybody(self) -> Bool {
+  every vendor: Vendor { @has(vendor) }
+}
 
 pub fn Street.new(seed: Int) -> Street {
+  claim result.has_everybody()
+
   var rng = luck.of(seed, :survey)
   var shops = Premises.all.filter(premises => not cast.site_frontage.has(premises))
+  prove every premises: Premises { shops.has(premises) or cast.site_frontage.has(premises) }
   rng.shuffle(edit shops)
+  prove every premises: Premises { shops.has(premises) or cast.site_frontage.has(premises) }
   west_of_site = shops.size / 2
   fronts = (copy shops[..west_of_site]) + cast.site_frontage + shops[west_of_site..]
+  prove every premises in shops { fronts.has(premises) }
+  prove every premises in cast.site_frontage { fronts.has(premises) }
+  prove every premises: Premises { fronts.has(premises) }
 
   var curb = List<Vendor?>()
   for vendor in Vendor.all {
     if vendor is not :chestnuts { curb.push(vendor) }
   }
 
+  prove every vendor: Vendor { vendor is :chestnuts or curb.has(vendor) }
   curb.grow_to(lot_count, none)
+  prove every vendor: Vendor { vendor is :chestnuts or curb.has(vendor) }
   rng.shuffle(edit curb)
+  prove every vendor: Vendor { vendor is :chestnuts or curb.has(vendor) }
 
   Street { fronts, tenants: Map(), curb }
 }
@@ -70,14 +91,21 @@ pub fn Street.free_pitches(self) -> List<Lot> {
   free
 }
 
+pub fn Street.nearest_free_pitch(self, to: Lot) -> Lot {
+  @free_pitches().min_by(lot => (lot - to).abs()) else panic("there are more pitches than vendors")
+}
+
 pub fn Street.holder(self, lot: Lot) -> Vendor? { @curb[lot] }
 
 pub fn Street.vacate(edit self, vendor: Vendor) {
+  claim every other: Vendor { other == vendor or @has(other) == (old self).has(other) }
+
   if @pitch(vendor) is some(lot) { @curb[lot] = none }
 }
 
 pub fn Street.place(edit self, vendor: Vendor, lot: Lot) {
   require @holder(lot) is none and @pitch(vendor) is none
+  claim every other: Vendor { @has(other) == (other == vendor or (old self).has(other)) }
 
   @curb[lot] = vendor
 }
@@ -94,6 +122,7 @@ pub fn Street.is_let(self, premises: Premises) -> Bool {
 
 pub fn Street.let_to(edit self, vendor: Vendor, premises: Premises) {
   require @tenancy(vendor) is none and not @is_let(premises)
+  claim every other: Vendor { @has(other) == (other == vendor or (old self).has(other)) }
 
   @vacate(vendor)
   @tenants[vendor] = premises
@@ -105,10 +134,43 @@ fn Street.roaming_cart(self, minute: Size) -> Spot? {
   Spot { east: 4 * (minute % 50 - 25).abs() - 50, across: across(:curb) }
 }
 
+// Where a vendor is at this minute: indoors, at a pitch, or wheeling her cart.
+pub spec fn Street.stand(self, vendor: Vendor, minute: Size) -> Spot? {
+  if @tenancy(vendor) is some(premises) { return @doorstep(premises) }
+  if @pitch(vendor) is some(lot) { return Spot { east: center(lot), across: 12 } }
+  if vendor is :chestnuts {
+    Spot { east: 4 * (minute % 50 - 25).abs() - 50, across: 12 }
+  } else {
+    none
+  }
+}
+
+spec fn Street.doorstep(self, premises: Premises) -> Spot? {
+  Spot { east: center(try Lot.of(try @fronts.find(premises))), across: 0 }
+}
+
+// Whether every vendor and every keeper ended as far from a rivet as its record says.
+pub spec fn Street.keeps_all_clear(self, landing: Landing) -> Bool {
+  impact = Spot { east: landing.drop.east(), across: across(landing.drop.lane) }
+  vendors_are_clear = every vendor: Vendor {
+    @stand(vendor, landing.drop.minute) is some(stand) and landing.clearance.covers(stand, impact)
+  }
+
+  vendors_are_clear and every premises: Premises {
+    if premises.keeper is not none {
+      @doorstep(premises) is some(stand) and landing.clearance.covers(stand, impact)
+    }
+  }
+}
+
 // A dropped rivet, and what it found at the bottom.
 pub data Landing { drop: Drop, lot: Lot?, target: Target, clearance: Clearance }
 
 pub fn Street.receive(self, drop: Drop, is_saucepan_out: Bool = false) -> Landing {
+  proved require @has_everybody()
+  claim identical(result.drop, drop)
+  claim @keeps_all_clear(result)
+
   impact = Spot { east: drop.east(), across: across(drop.lane) }
   is_caught = is_saucepan_out and @is_within_sprint(drop)
   var crowd = @crowd(drop.minute)
@@ -142,9 +204,28 @@ fn Street.target(self, drop: Drop) -> Target {
 
 // Where everybody is standing.
 fn Street.crowd(self, minute: Size) -> List<Spot> {
+  claim every vendor: Vendor {
+    if @stand(vendor, minute) is some(stand) { result.has(stand) }
+  }
+
+  claim every premises: Premises {
+    if premises.keeper is not none { @doorstep(premises) is some(stand) and result.has(stand) }
+  }
+
   var crowd = List<Spot>()
   if @roaming_cart(minute) is some(cart) { crowd.push(cart) }
   for lot in 0..lot_count {
+    invariant if @roaming_cart(minute) is some(cart) { crowd.has(cart) }
+    invariant every done in 0..lot {
+      if @fronts[done].keeper is not none or @is_let(@fronts[done]) {
+        crowd.has(Spot { east: center(done), across: 0 })
+      }
+    }
+
+    invariant every done in 0..lot {
+      if @curb[done] is not none { crowd.has(Spot { east: center(done), across: 12 }) }
+    }
+
     east = center(lot)
     if @fronts[lot].keeper is not none or @is_let(@fronts[lot]) {
       crowd.push(Spot { east, across: across(:frontage) })
