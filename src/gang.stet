@@ -78,6 +78,15 @@ pub fn Shift.heats(self) -> List<Size> {
   })
 }
 
+// Whether these are the particulars of the rivet that has this line in the ledger.
+pub spec fn Drop.agrees_with(self, rivet: Rivet) -> Bool {
+  rivet.fate is :dropped
+    and rivet.day == @day
+    and rivet.minute == @minute
+    and rivet.floor == @floor
+    and rivet.catcher == @catcher
+}
+
 // The ledger's line for a rivet, and the particulars of its fall if it had one.
 pub data Outcome { rivet: Rivet, drop: Drop? }
 
@@ -89,6 +98,8 @@ pub fn Shift.work(
   is_sure_catch: Bool = false,
 ) -> Outcome {
   claim (result.drop is not none) == (result.rivet.fate is :dropped)
+  claim if result.drop is some(drop) { drop.number == number and drop.agrees_with(result.rivet) }
+  claim if is_sure_catch { result.drop is none }
 
   var rng = luck.of(seed, :rivet(number))
   floor = almanac.floor_on(@day)

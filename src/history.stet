@@ -25,8 +25,9 @@ pub type History { pub readonly entries: List<Entry> }
 
 pub fn History.new() -> History { History { entries: [] } }
 
-pub spec fn History.landing_count(self) -> Int {
-  @entries.count(entry => entry.event is :landed(_))
+// The records of the rivets that have fallen, in order.
+pub spec fn History.records(self) -> [Landing] {
+  @entries.flat_map(entry => if entry.event is :landed(landing) { [landing] } else { [] })
 }
 
 // This is the only way to change a history, so a record never changes once it's written.
@@ -34,6 +35,11 @@ pub fn History.add(edit self, entry: Entry) -> EntryId {
   require entry.causes.all(cause => cause < @entries.size)
   require entry.causes.is_empty() == (entry.event is :landed(_))
   claim identical(@entries, old @entries + [entry]) and result == (old @entries).size
+  claim if entry.event is :landed(landing) {
+    identical(@records(), (old self).records() + [landing])
+  } else {
+    identical(@records(), (old self).records())
+  }
 
   @entries.push(entry)
   @entries.size - 1

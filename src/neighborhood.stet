@@ -23,7 +23,11 @@ pub fn Neighborhood.new(seed: Int) -> Neighborhood {
 }
 
 pub fn Neighborhood.receive(edit self, drop: Drop, weather: Weather, ledger: Ledger) {
-  claim @history.landing_count() == (old @history).landing_count() + 1
+  // The rivet gets one record, everybody was clear of it, and no earlier record changes.
+  claim @history.records().last() is some(record)
+    and identical(@history.records(), (old @history).records() + [record])
+    and identical(record.drop, drop)
+    and (old @street).keeps_all_clear(record)
 
   is_saucepan_out = @history.has(:lucky_spot) and not @history.has(:saucepan)
   landing = @street.receive(drop, is_saucepan_out)
@@ -34,7 +38,7 @@ pub fn Neighborhood.receive(edit self, drop: Drop, weather: Weather, ledger: Led
 }
 
 pub fn Neighborhood.end_day(edit self, day: Size, weather: Weather, ledger: Ledger) {
-  claim @history.landing_count() == (old @history).landing_count()
+  claim identical(@history.records(), (old @history).records())
 
   _ = @take_turn(:evening, Circumstances { day, weather, heat: none, ledger }, [])
 }
@@ -44,7 +48,7 @@ data Circumstances { day: Size, weather: Weather, heat: Int?, ledger: read Ledge
 
 // Lets the first tale happen that can, and returns whether there was one.
 fn Neighborhood.take_turn(edit self, cue: Cue, now: Circumstances, causes: [EntryId]) -> Bool {
-  claim @history.landing_count() == (old @history).landing_count()
+  claim identical(@history.records(), (old @history).records())
 
   for tale in tale.all {
     if tale.cue != cue or @history.has(tale.turn) { continue }
@@ -116,7 +120,7 @@ fn Neighborhood.allows(self, effect: Effect) -> Bool {
 }
 
 fn Neighborhood.apply(edit self, effect: Effect, day: Size, cause: EntryId) {
-  claim @history.landing_count() == (old @history).landing_count()
+  claim identical(@history.records(), (old @history).records())
 
   match effect {
     :moves(vendor, destination) => {
@@ -150,7 +154,7 @@ fn Neighborhood.causes_of_strike(self, id: EntryId, landing: Landing) -> List<En
 }
 
 fn Neighborhood.follow_tempers(edit self, landing: Landing, causes: [EntryId]) {
-  claim @history.landing_count() == (old @history).landing_count()
+  claim identical(@history.records(), (old @history).records())
 
   day = landing.drop.day
   lot = landing.lot else return
@@ -203,7 +207,7 @@ fn Neighborhood.move(
   motive: Motive,
   causes: [EntryId],
 ) {
-  claim @history.landing_count() == (old @history).landing_count()
+  claim identical(@history.records(), (old @history).records())
 
   from = @street.pitch(vendor)
   @street.vacate(vendor)

@@ -23,9 +23,23 @@ pub type Site {
 }
   // Every rivet that the ledger calls dropped has been followed down to the street.
   claim @ledger.rivets.count(rivet => rivet.fate is :dropped)
-    == @neighborhood.history.landing_count()
+    == @neighborhood.history.records().size
+  claim every at, rivet in @ledger.rivets {
+    if rivet.fate is :dropped {
+      any record in @neighborhood.history.records() { record.drop.number == at + 1 }
+    }
+  }
+  // A record agrees with its own rivet's line in the ledger.
+  claim every record in @neighborhood.history.records() {
+    1 <= record.drop.number <= @ledger.rivets.size
+      and record.drop.agrees_with(@ledger.rivets[record.drop.number - 1])
+  }
+  // The rivet that's supposed caught never reaches the street.
+  claim every record in @neighborhood.history.records() { record.drop.number != @plan.saved }
 
 pub fn raise(plan: Plan) -> Site {
+  claim result.plan == plan
+
   var site = Site { plan, ledger: Ledger.new(), neighborhood: Neighborhood.new(plan.seed) }
   for day in 0..plan.days() {
     shift = Shift { day, weather: almanac.weather(plan.seed, day), hands: site.hands(day) }
