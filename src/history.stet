@@ -30,10 +30,15 @@ pub spec fn History.records(self) -> [Landing] {
   @entries.flat_map(entry => if entry.event is :landed(landing) { [landing] } else { [] })
 }
 
+// Whether these entries have all been written.
+pub spec fn History.holds(self, ids: [EntryId]) -> Bool {
+  every id in ids { id < @entries.size }
+}
+
 // This is the only way to change a history, so a record never changes once it's written.
 pub fn History.add(edit self, entry: Entry) -> EntryId {
-  require entry.causes.all(cause => cause < @entries.size)
-  require entry.causes.is_empty() == (entry.event is :landed(_))
+  proved require @holds(entry.causes)
+  proved require entry.causes.is_empty() == (entry.event is :landed(_))
   claim identical(@entries, old @entries + [entry]) and result == (old @entries).size
   claim if entry.event is :landed(landing) {
     identical(@records(), (old self).records() + [landing])
@@ -45,15 +50,28 @@ pub fn History.add(edit self, entry: Entry) -> EntryId {
   @entries.size - 1
 }
 
+// Whether a line of first causes leads back from an entry to this one.
+pub spec fn History.goes_back_to(self, id: EntryId, root: EntryId) -> Bool {
+  decreases id
+
+  if id == root { return true }
+  cause = @entries.get(id)?.causes.first() else return false
+  cause < id and @goes_back_to(cause, root)
+}
+
 // The landing that an entry goes back to, by way of each entry's first cause.
 pub fn History.source(self, id: EntryId) -> EntryId {
   require id < @entries.size
   claim terminates
   claim result <= id and @entries[result].event is :landed(_)
+  claim @goes_back_to(id, result)
 
   var at = id
   while @entries[at].causes.first() is some(cause) {
     decreases at
+    invariant every root: EntryId {
+      if @goes_back_to(at, root) { @goes_back_to(id, root) }
+    }
 
     at = cause
   }

@@ -48,13 +48,14 @@ data Circumstances { day: Size, weather: Weather, heat: Int?, ledger: read Ledge
 
 // Lets the first tale happen that can, and returns whether there was one.
 fn Neighborhood.take_turn(edit self, cue: Cue, now: Circumstances, causes: [EntryId]) -> Bool {
+  proved require @history.holds(causes)
   claim identical(@history.records(), (old @history).records())
+  claim result or identical(self, old self)
 
   for tale in tale.all {
     if tale.cue != cue or @history.has(tale.turn) { continue }
     grounds = @grounds(tale, now, causes) else continue
 
-    // allow(slow-guard): an entry has only a few causes
     id = @history.add(Entry { day: now.day, event: :turned(tale.turn), causes: grounds })
     for effect in tale.effects { @apply(effect, now.day, id) }
     return true
@@ -65,6 +66,9 @@ fn Neighborhood.take_turn(edit self, cue: Cue, now: Circumstances, causes: [Entr
 
 // All the entries that would cause a tale, or none if it can't happen now.
 fn Neighborhood.grounds(self, tale: Tale, now: Circumstances, causes: [EntryId]) -> List<EntryId>? {
+  proved require @history.holds(causes)
+  claim if result is some(ids) { not ids.is_empty() and @history.holds(ids) }
+
   if not tale.effects.all(effect => @allows(effect)) { return none }
 
   var grounds = copy causes
@@ -77,6 +81,8 @@ fn Neighborhood.grounds(self, tale: Tale, now: Circumstances, causes: [EntryId])
 
 // The entries to thank for meeting a need, or none if it isn't met.
 fn Neighborhood.meet(self, need: Need, now: Circumstances) -> List<EntryId>? {
+  claim if result is some(ids) { @history.holds(ids) }
+
   match need {
     :after(turn, days) => {
       id = try @history.find(turn)
@@ -120,7 +126,9 @@ fn Neighborhood.allows(self, effect: Effect) -> Bool {
 }
 
 fn Neighborhood.apply(edit self, effect: Effect, day: Size, cause: EntryId) {
+  proved require cause < @history.entries.size
   claim identical(@history.records(), (old @history).records())
+  claim @history.entries.size >= (old @history).entries.size
 
   match effect {
     :moves(vendor, destination) => {
@@ -154,6 +162,7 @@ fn Neighborhood.causes_of_strike(self, id: EntryId, landing: Landing) -> List<En
 }
 
 fn Neighborhood.follow_tempers(edit self, landing: Landing, causes: [EntryId]) {
+  proved require not causes.is_empty() and @history.holds(causes)
   claim identical(@history.records(), (old @history).records())
 
   day = landing.drop.day
@@ -207,7 +216,9 @@ fn Neighborhood.move(
   motive: Motive,
   causes: [EntryId],
 ) {
+  proved require not causes.is_empty() and @history.holds(causes)
   claim identical(@history.records(), (old @history).records())
+  claim @history.entries.size >= (old @history).entries.size
 
   from = @street.pitch(vendor)
   @street.vacate(vendor)
@@ -225,8 +236,6 @@ fn Neighborhood.move(
   if from == to { return }
 
   move = Move { vendor, from, to, motive: if to == wanted { motive } else { :making_do } }
-
-  // allow(slow-guard): an entry has only a few causes
   id = @history.add(Entry { day, event: :moved(move), causes })
   if evicted is some(holder) {
     refuge = Move {
