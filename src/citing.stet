@@ -3,6 +3,7 @@ import ./fall
 import ./gang { Drop }
 import ./history { EntryId, History }
 import ./prose
+import ./reckoning
 
 // Names a rivet with one of its particulars. `turn` picks which, so that the clerk doesn't drone.
 pub fn citation(drop: Drop, turn: Int) -> Text {
@@ -22,11 +23,34 @@ fn is_sequel(history: History, id: EntryId) -> Bool {
   entry.causes[0] == id - 1 and history.entries[id - 1].day == entry.day
 }
 
+// The landings that an entry's causes go back to, with its main cause's first.
+fn rivets_to_charge(history: History, id: EntryId) -> List<EntryId> {
+  require id < history.entries.size
+  claim every cause in history.entries[id].causes {
+    any source in result { history.goes_back_to(cause, source) }
+  }
+
+  // No rivet is blamed unless it fell earlier, and the entry does follow from it.
+  claim every source in result {
+    source < id
+      and history.entries[source].event is :landed(_)
+      and reckoning.consequences(history, source)[id]
+  }
+
+  var sources = List<EntryId>()
+  for cause in history.entries[id].causes {
+    source = history.source(cause)
+    proof reckoning.first_causes_count(history, cause, source)
+    sources.push_unique(source)
+  }
+
+  sources
+}
+
 // The sentence that charges an entry to the rivets behind it, unless the page already makes it
 // plain.
 pub fn charge(history: History, id: EntryId, account: Str) -> Text? {
-  var sources = List<EntryId>()
-  for cause in history.entries[id].causes { sources.push_unique(history.source(cause)) }
+  var sources = rivets_to_charge(history, id)
   if is_sequel(history, id) { _ = sources.remove(0) }
   sources.retain(source => not account.contains(citation(history.rivet_behind(source).drop, id)))
   if sources.is_empty() { return none }

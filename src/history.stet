@@ -81,6 +81,10 @@ pub fn History.source(self, id: EntryId) -> EntryId {
 
 // The record of the rivet that an entry goes back to.
 pub fn History.rivet_behind(self, id: EntryId) -> Landing {
+  claim any root, entry in @entries {
+    @goes_back_to(id, root) and entry.event is :landed(landing) and identical(result, landing)
+  }
+
   :landed(landing) = @entries[@source(id)].event else panic("a source is a landing")
   landing
 }

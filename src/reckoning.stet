@@ -16,6 +16,17 @@ pub fn consequences(history: History, root: EntryId) -> List<Bool> {
   follows
 }
 
+// An entry is among the consequences of any that its first causes go back to.
+pub proof fn first_causes_count(history: History, id: EntryId, root: EntryId) {
+  require id < history.entries.size and history.goes_back_to(id, root)
+  claim id == root or consequences(history, root)[id]
+  decreases id
+
+  if id != root and history.entries[id].causes.first() is some(cause) {
+    first_causes_count(history, cause, root)
+  }
+}
+
 pub fn weight(history: History, root: EntryId) -> Int {
   consequences(history, root).count(follows => follows)
 }
