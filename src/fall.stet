@@ -9,7 +9,11 @@ const gravity = 32.174        // feet per second per second
 const terminal_speed = 200.0  // feet per second, for a tumbling rivet of three quarters of a pound
 const feet_per_second_per_mph = 22.0 / 15.0
 
-pub fn height(floor: Floor) -> Int { floor * feet_per_floor }
+pub fn height(floor: Floor) -> Int {
+  claim result == 12 * floor
+
+  floor * feet_per_floor
+}
 
 // The time from this floor to the street, in hundredths of a second, as the clerk's watch shows it.
 pub fn hundredths(floor: Floor) -> Int {

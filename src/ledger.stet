@@ -69,6 +69,10 @@ pub fn Ledger.find(self, number: Int) -> Rivet? {
 pub fn Ledger.total(self) -> Tally { tally(@rivets) }
 
 pub fn Ledger.tally_of(self, floor: Floor) -> Tally {
+  claim result.heated == @rivets.count(rivet => rivet.floor == floor)
+  claim result.driven == @rivets.count(rivet => rivet.floor == floor and rivet.fate is :driven)
+  claim result.dropped == @rivets.count(rivet => rivet.floor == floor and rivet.fate is :dropped)
+
   tally(@rivets.filter(rivet => rivet.floor == floor))
 }
 

@@ -28,6 +28,8 @@ pub proof fn first_causes_count(history: History, id: EntryId, root: EntryId) {
 }
 
 pub fn weight(history: History, root: EntryId) -> Int {
+  claim result == consequences(history, root).count_of(true)
+
   consequences(history, root).count(follows => follows)
 }
 
@@ -60,6 +62,20 @@ pub fn weightiest(history: History) -> EntryId? {
 
 // Every landing and its weight, the weightiest first.
 pub fn standings(history: History) -> List<(EntryId, Int)> {
+  claim every row in result {
+    row.0 < history.entries.size
+      and history.entries[row.0].event is :landed(_)
+      and row.1 == weight(history, row.0)
+  }
+
+  claim every id, entry in history.entries {
+    if entry.event is :landed(_) {
+      any row in result { row.0 == id }
+    }
+  }
+
+  claim every at in 1..result.size { result[at - 1].1 >= result[at].1 }
+
   var weights = List<(EntryId, Int)>()
   for id, entry in history.entries {
     if entry.event is :landed(_) { weights.push((id, weight(history, id))) }
