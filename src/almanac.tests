@@ -19,3 +19,8 @@ test "January is colder than July" (seed: Int) {
   expect date(96).month == 1 and date(246).month == 7
   expect weather(seed, 96).air < weather(seed, 246).air
 }
+
+test "every working day has the weekday that the calendar gives it" {
+  names = ["Monday", "Tuesday", "Wednesday", "Thursday", "Friday", "Saturday"]
+  for day in 0..4 * fall.tallest { expect weekday(day) == names[date(day).weekday() - 1] }
+}

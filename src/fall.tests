@@ -31,3 +31,6 @@ test "a rivet cools toward the air, and faster in the wet" {
 }
 
 expect glow(899) == "black" and glow(900) == "dull red" and glow(1800) == "orange"
+
+expect [1199, 1200, 1499, 1500, 1699, 1700].map(heat => glow(heat))
+  == ["dull red", "cherry", "cherry", "bright red", "bright red", "orange"]

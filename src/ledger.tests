@@ -30,3 +30,23 @@ test "the best catcher misses the smallest share, and has to have caught somethi
   ledger.enter(Rivet { day: 2, minute: 480, floor: 2, catcher: :nico, fate: :driven })
   expect ledger.is_best(:nico, 2) and not ledger.is_best(:doyle, 2) and not ledger.is_best(:nico, 1)
 }
+
+test "the best catcher may have missed more, out of more throws, but a tie isn't best" {
+  var ledger = Ledger.new()
+  forms: List<(Catcher, Int, Int)> = [(:doyle, 1, 2), (:lahache, 1, 3), (:nico, 2, 7)]
+  for (catcher, misses, throws) in forms {
+    for throw in 0..throws {
+      fate: Fate = if throw < misses { :dropped } else { :driven }
+      ledger.enter(Rivet {
+        day: if throw < 6 { 0 } else { 1 },
+        minute: 480,
+        floor: 1,
+        catcher,
+        fate,
+      })
+    }
+  }
+
+  expect ledger.is_best(:nico, 1)
+  expect not ledger.is_best(:nico, 0) and not ledger.is_best(:lahache, 0)
+}

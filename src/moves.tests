@@ -31,3 +31,15 @@ test "a move names who moved, from where and to where" {
 
   expect motives.size == history.Motive.all.size
 }
+
+test "a vendor gives his reasons in order, and then no more" {
+  book = read_book(reading.each_plan())
+  var given = Map<Vendor, Int>()
+  for id, entry in book.history.entries {
+    :moved(move) = entry.event else continue
+    if move.motive is not :fright | :hope { continue }
+    reason = reasons(move.vendor).get(given.get(move.vendor) else 0)
+    expect book.passages[id].text.starts_with(reason else "{move.vendor.title} has left")
+    given.increment(move.vendor)
+  }
+}

@@ -183,3 +183,21 @@ test "Mrs. Bassi can't be turned out, so a rival makes do with the nearest free 
   expect here.street.pitch(:chestnuts) == hers
   expect here.last().event is :moved(move) and move.vendor == :ice and move.motive == :making_do
 }
+
+test "the nephew isn't named best catcher until the ledger bears it out" {
+  var here = Neighborhood.new(1)
+  here.drop(plumb(50, :curb))
+  here.pass_days(8, 8)
+  here.drop(plumb(0, :roadway, day: 9))
+  here.pass_days(9, 120)
+  expect here.history.has(:nico_given_can) and not here.history.has(:best_catcher)
+
+  var book = Ledger.new()
+  for catcher in ledger.Catcher.all {
+    fate: ledger.Fate = if catcher is :nico { :driven } else { :dropped }
+    book.enter(ledger.Rivet { day: 121, minute: 480, floor: 31, catcher, fate })
+  }
+
+  here.end_day(121, mild, book)
+  expect here.last().event == :turned(:best_catcher)
+}

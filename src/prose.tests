@@ -18,3 +18,9 @@ test "a rivet is never parted from its number" {
 
 expect wrapped("one\ntwo", 0) == ["one two"]
 expect hanging("{"x".repeat(70)} yy") == ["  {"x".repeat(70)}", "      yy"]
+
+expect List.filled_by(17, n => in_words(n + 2)).join(" ")
+  == "two three four five six seven eight nine ten eleven twelve thirteen fourteen fifteen sixteen seventeen eighteen"
+
+expect List.filled_by(6, n => in_words(30 + 10 * n)).join(" ")
+  == "thirty forty fifty sixty seventy eighty"

@@ -1,3 +1,5 @@
+import ./reading { each_plan }
+
 test "the drops are exactly the rivets that the ledger calls dropped" {
   site = raise(Plan { seed: each(1, 2), floors: 18 })
   drops = site.neighborhood.history.drops()
@@ -39,4 +41,47 @@ test "catching one rivet changes nothing before it, and takes away what it did" 
   expect other.entries[..lighting - 1] == real.entries[..lighting - 1]
   expect not other.drops().any(drop => drop.number == number)
   if other.find(:stove_lit) is some(id) { expect other.rivet_behind(id).drop.number > number }
+}
+
+test "a rivet falls in that day's wind, after a throw that the floor allows" {
+  plan = each_plan()
+  for drop in raise(plan).neighborhood.history.drops() {
+    // The wind doubles in sixty floors, and gusts by up to three miles an hour.
+    aloft = F64(almanac.weather(plan.seed, drop.day).wind) * (1.0 + F64(drop.floor) / 60.0)
+    expect (F64(drop.wind) - aloft).abs() < 4.0
+    expect max(39, 12 * ((drop.floor - 1) % 6)) <= drop.throw <= gang.longest_throw(drop.floor)
+  }
+}
+
+test "a rivet cools through its throw, its time on a beam and its fall, in that day's weather" {
+  plan = each_plan()
+  for drop in raise(plan).neighborhood.history.drops() {
+    weather = almanac.weather(plan.seed, drop.day)
+    seconds = F64(drop.throw) / 40.0 + F64(drop.lodged) + fall.seconds(drop.floor)
+    left = (-seconds * if weather.sky is :rain | :snow { 0.035 } else { 0.022 }).exp()
+
+    // It left the forge at 1,800 to 2,000 degrees, and the clerk rounds to a degree.
+    expect F64(1800 - weather.air) * left - 0.5
+      <= F64(drop.heat - weather.air)
+      <= F64(2000 - weather.air) * left + 0.5
+  }
+}
+
+test "the ledger has every working day, and each rivet's floor is that day's" {
+  plan = each_plan()
+  rivets = raise(plan).ledger.rivets
+  expect rivets.map(rivet => (rivet.day, rivet.minute)).is_sorted()
+  expect Set.of(rivets.map(rivet => rivet.day)).size == 4 * plan.floors
+  expect rivets.all(rivet => rivet.floor == rivet.day / 4 + 1 and rivet.floor <= plan.floors)
+  expect rivets.all(rivet => (rivet.catcher is none) == (rivet.fate == :rejected(:burnt)))
+}
+
+test "the nephew takes every third throw from the morning after he's given a can, and none before" {
+  site = raise(each_plan())
+  history = site.neighborhood.history
+  promoted = history.find(:nico_given_can).map(id => history.entries[id].day) else site.plan.days()
+  for at, rivet in site.ledger.rivets {
+    catcher = rivet.catcher else continue
+    expect (catcher is :nico) == (rivet.day > promoted and at % 3 == 1)
+  }
 }
