@@ -1,4 +1,5 @@
 import ./ledger { Fate }
+import ./reading { each_plan, read_book }
 import ./site { Plan, raise }
 
 fn job() -> Site { raise(Plan { seed: 1, floors: 12 }) }
@@ -32,4 +33,26 @@ test "only rivets that were heated are known" {
   site = job()
   last = site.ledger.total().heated
   expect about(site, last) is not none and about(site, last + 1) is none and about(site, 0) is none
+}
+
+test "the answer for a dropped rivet is the daybook's, with all that followed from it" {
+  book = read_book(each_plan())
+  for id, entry in book.history.entries {
+    if entry.event is not :landed(_) { continue }
+    record = book.record(id)
+    heated = "No. {record.number.with_commas()} was heated for the {prose.ordinal(record.floor)} "
+      + "floor at {record.clock} on {record.date.cut('.').0}. Thrown to {record.catcher}. Dropped."
+    sequel = book.remarks.get(id) else {
+      owed = reading.flowed(audit.descent(book.history, id).join(" "))
+      "{book.passages[id + 1].text} To it we owe: {owed}"
+    }
+
+    expect answer(book.site, record.number) == "{heated} {book.passages[id].text} {sequel}"
+  }
+}
+
+test "a rivet that was caught and then rejected has its flaw" {
+  site = job()
+  expect answer(site, first_with(site, :rejected(:cold))).ends_with("gone cold before the hammer.")
+  expect answer(site, first_with(site, :rejected(:loose))).ends_with("found loose and cut out.")
 }

@@ -43,6 +43,15 @@ test "the plate is saved beside the text, and never overwritten by it" with scen
   })
 }
 
+test "the book, the plate and the answer are all of the job that was asked for" with scenarios {
+  with_tool(() => {
+    job = site.raise(site.Plan { seed: 7, floors: 12 })
+    expect run_command("--seed 7 --floors 12 --plate a.svg").stdout == daybook.write(job)
+    expect read_file("a.svg") == plate.draw(job)
+    expect run_command("--seed 7 --floors 12 --rivet 900").stdout == inquiry.about(job, 900)
+  })
+}
+
 test "the default job tells the spec's story, in the spec's order" with scenarios {
   with_tool(() => {
     book = run_command("").stdout.words().list().join(" ")

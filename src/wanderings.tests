@@ -1,3 +1,5 @@
+import ./reading { between }
+
 test "each vendor's line ends where the audit leaves him" {
   seed = each(0..6)
   here = site.raise(site.Plan { seed, floors: 48 }).neighborhood
@@ -10,4 +12,11 @@ test "each vendor's line ends where the audit leaves him" {
       none => expect not last.is_indoors and last.lot == here.street.pitch(vendor)
     }
   }
+}
+
+test "a line goes down with the days, and across to each new pitch" {
+  job = site.raise(site.Plan { seed: 1, floors: 10 })
+  route = [Stay { day: 0, lot: 0 }, Stay { day: 10, lot: 9 }, Stay { day: 20, lot: 6 }]
+  expect between(thread(job, :ice, route).xml(), " d=\"", "\"")
+    == "M-175 42.0V89.5H50V137.0H-25V232.0"
 }
