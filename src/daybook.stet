@@ -16,7 +16,7 @@ import ./tale
 import ./telling
 import ./theories
 
-pub fn write(site: Site) -> Text {
+pub fn write(site: Site) -> Text uses nothing {
   var page = Page.new()
   write_title(edit page, site.plan)
   survey.write_opening(edit page, Street.new(site.plan.seed))

@@ -5,7 +5,7 @@ import ./prose { Page }
 import ./site { Site }
 
 // Returns none if the job never heated a rivet with this number.
-pub fn about(site: Site, number: Int) -> Text? {
+pub fn about(site: Site, number: Int) -> Text? uses nothing {
   rivet = try site.ledger.find(number)
   thrown = if rivet.catcher is some(catcher) {
     "Thrown to {catcher.title}."

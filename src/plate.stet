@@ -11,7 +11,7 @@ import ./wanderings
 const style: Html = embed "plate_style.html"
 const headroom = 110  // feet of sky above the tower, for the derrick and the title
 
-pub fn draw(site: Site) -> Text {
+pub fn draw(site: Site) -> Text uses nothing {
   history = site.neighborhood.history
   half = max(235, 15 + (history.drops().map(drop => drop.east().abs()).max() else 0))
   top = -fall.height(site.plan.floors) - headroom

@@ -37,7 +37,8 @@ pub type Site {
   // The rivet that's supposed caught never reaches the street.
   claim every record in @neighborhood.history.records() { record.drop.number != @plan.saved }
 
-pub fn raise(plan: Plan) -> Site {
+// It may use no clock or other port, so the plan alone decides the job.
+pub fn raise(plan: Plan) -> Site uses nothing {
   claim result.plan == plan
 
   var site = Site { plan, ledger: Ledger.new(), neighborhood: Neighborhood.new(plan.seed) }
