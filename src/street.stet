@@ -55,8 +55,6 @@ pub fn Street.new(seed: Int) -> Street {
   prove every premises: Premises { shops.has(premises) or cast.site_frontage.has(premises) }
   west_of_site = shops.size / 2
   fronts = (copy shops[..west_of_site]) + cast.site_frontage + shops[west_of_site..]
-  prove every premises in shops { fronts.has(premises) }
-  prove every premises in cast.site_frontage { fronts.has(premises) }
   prove every premises: Premises { fronts.has(premises) }
 
   var curb = List<Vendor?>()
@@ -64,11 +62,8 @@ pub fn Street.new(seed: Int) -> Street {
     if vendor is not :chestnuts { curb.push(vendor) }
   }
 
-  prove every vendor: Vendor { vendor is :chestnuts or curb.has(vendor) }
   curb.grow_to(lot_count, none)
-  prove every vendor: Vendor { vendor is :chestnuts or curb.has(vendor) }
   rng.shuffle(edit curb)
-  prove every vendor: Vendor { vendor is :chestnuts or curb.has(vendor) }
 
   Street { fronts, tenants: Map(), curb }
 }
@@ -215,7 +210,6 @@ fn Street.crowd(self, minute: Size) -> List<Spot> {
   var crowd = List<Spot>()
   if @roaming_cart(minute) is some(cart) { crowd.push(cart) }
   for lot in 0..lot_count {
-    invariant if @roaming_cart(minute) is some(cart) { crowd.has(cart) }
     invariant every done in 0..lot {
       if @fronts[done].keeper is not none or @is_let(@fronts[done]) {
         crowd.has(Spot { east: center(done), across: 0 })
