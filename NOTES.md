@@ -28,8 +28,11 @@
 - A floor takes four working days, and the forge is hoisted every sixth floor.
 - Seconds of fall are measured to the street, even if the rivet lands on a roof. Time spent lying on
   a beam cools it, but isn't part of its fall.
+- "Nearest soul", and the audit's nearest miss, are measured from where a rivet first comes down to
+  the vendors, the keepers and the nephew. It may then bounce twenty feet, as into Mrs. Bassi's stove.
 - A tale happens at most once in a job, and at most one happens in an evening.
 - A vendor's move counts as an event in the audit, and an event with several rivets behind it counts
   in full for each.
 - The counts that the clerk gives for his theories are true. What "chance would give" is his own
-  rough figure.
+  rough figure. A review counts the rivets since he framed the theory, and "the one before" the first
+  of those is the last that fell before he framed it.

@@ -29,34 +29,63 @@ It exits with 2 for a bad option, and with 1 if it can't save a file.
 
 ## What's proved
 
-- A tally counts each rivet once under its real fate, so heated equals driven plus rejected plus
-  dropped. The street receives as many rivets as the ledger says were dropped.
-- A drop from a higher floor takes longer. To the clerk's hundredth of a second, it's never quicker
-  than in a vacuum, nor a fifth slower.
-- Everyone who is warned of a rivet is at least four feet from it when it lands. That takes a step of
-  at most four feet, which there's time for from any floor.
-- Adding an entry to the street's history changes no earlier one, and following an entry's first
-  causes back always ends at a rivet that fell before it.
-- No rivet has more events following from it than the one that's chosen as mattering most.
+The proofs are about the simulated job and its records. They stop short of the printed words and the
+plate, which are only tested.
+
+- **The books balance.** A tally counts each rivet once under its real fate, so heated equals driven
+  plus rejected plus dropped. A floor's tally counts just that floor's rivets.
+- **Every dropped rivet is followed down.** It has exactly one record in the street, with the number,
+  day, minute, floor and catcher that the ledger gives it. No other rivet has one, and a record never
+  changes. Its wind, its heat and what it struck are only tested.
+- **A drop from a higher floor takes longer.** To the clerk's hundredth of a second, it's never
+  quicker than in a vacuum, nor a fifth slower.
+- **Nobody in the survey is under a rivet.** No move loses a vendor. The whistle reaches every keeper
+  and every vendor, whether indoors, at a pitch or wheeling a cart. Each ends at least as far from the
+  rivet as its record says, which is at least four feet. That takes a step of at most four feet, which
+  there's time for from any floor. Working out the spot where it comes down is only tested, and so is
+  the nephew's step. A bounce isn't covered, and nor are the passers-by, who exist only in the
+  clerk's sentences.
+- **Nothing happens without a rivet behind it.** Every entry but a fall has causes, they're earlier
+  entries, and following them back ends at a fall. The rivets that are picked for an entry to be
+  charged to fell before it, and it does follow from each. That the street gives an entry the right
+  causes is only tested.
+- **No rivet mattered more than the one that's chosen,** and no earlier one mattered as much. The
+  standings leave out no rivet, give each its true count, and are in order. When the job is run again
+  with a rivet caught, that rivet never reaches the street. Comparing the two runs is only tested.
+
+The compiler also keeps the clock, the disk and the machine's random numbers out of the job, the book
+and the plate.
 
 ## What's checked at run time
 
-As each entry is added, the program checks that its causes are earlier entries, and that only a
-falling rivet has none.
+A vendor is only given a pitch or premises that are free, and never a second pitch. If that or one of
+the code's own assumptions failed, the program would stop before it printed anything.
 
 ## What's only tested
 
-- The printed words. Tests read the finished book, and check its balances, its fall times, the
-  audit's totals and standings, and the floor, seconds, heat or date in every citation.
-- That each dropped rivet's record is its own, and that the warning reaches everyone in the street.
-- That fall times are within two hundredths of the textbook formula, and the drift and cooling.
-- The street's rules, the chestnut seller's story, the theories, the plate and the command line, and
-  that a seed always gives the same book.
+Most of these run on the same seven jobs, of 10 to 102 floors.
 
-That no sentence of the clerk's hurts anybody was checked only by reading them.
+- **The printed words.** Tests read the book back, and match a passage to each entry of the history.
+  They check every figure and place in a record, every blank in a tale, which rivets an entry is
+  charged to, every citation, each distance from an earlier mark, and each move.
+- **The audit.** Its totals, survey, standings and second run are worked out afresh, and so are the
+  counts for the clerk's theories.
+- **The street's rules.** A plain model replays each job. It has to agree on what each rivet struck,
+  how near it came to anybody, which tale or move followed, and why.
+- **The fall.** Times are within two hundredths of the textbook formula. A rivet drifts with the wind
+  that its record gives, and its wind and heat fit that day's weather.
+- The chestnut seller's story, the plate, `--rivet` and the command line, and that a seed always gives
+  the same book.
+- **That no sentence hurts anybody.** A test screens every string in src/ for words of injury, and for
+  a blow in the same sentence as a person or a part of one. It fails until someone has read each such
+  sentence and listed it in test/harmless_sentences.txt. It goes by lists of words, so an injury that's
+  only hinted at would get past it. New sentences still need reading.
 
 ## Where things are
 
 In src/, site.stet runs the job, gang.stet and fall.stet get a rivet as far as the pavement, and
 neighborhood.stet decides what comes of it. The things that can happen are in tales/. daybook.stet
 and audit.stet write the book, and plate.stet draws the picture.
+
+Tests are beside the code. src/reading.tests reads a book back for the others, src/replay.tests has
+the model of the street, and injuries.tests, at the top, has the screen.
