@@ -78,8 +78,8 @@ Most of these run on the same seven jobs, of 10 to 102 floors.
   the same book.
 - **That no sentence hurts anybody.** A test screens every string in src/ for words of injury, and for
   a blow in the same sentence as a person or a part of one. It fails until someone has read each such
-  sentence and listed it in test/harmless_sentences.txt. It goes by lists of words, so an injury that's
-  only hinted at would get past it. New sentences still need reading.
+  sentence and listed it in test/harmless_sentences.txt. It goes by lists of words, so an injury
+  that's only hinted at would get past it. New sentences still need reading.
 
 ## Where things are
 
