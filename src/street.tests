@@ -51,3 +51,18 @@ test "a vendor who takes premises leaves the curb, and is in the crowd at his ow
   expect street.pitch(:umbrellas) is none and street.is_let(:saddlery)
   expect street.receive(plumb(door, :frontage)).clearance.feet == 4
 }
+
+test "a rivet in the road has to cross it to reach the chestnut cart" {
+  // The cart is twenty feet along the street and eighteen across it, which makes twenty-six.
+  expect Street.new(1).receive(plumb(30, :roadway)).target == :roadway
+}
+
+test "the nephew has to cross the road too" {
+  var street = Street.new(1)
+  street.vacate(street.holder(0) else :chestnuts)
+  street.place(:chestnuts, 0)
+
+  // He has 4.04 seconds, which is just under ninety-seven feet.
+  expect street.receive(plumb(center(0) + 96, :curb), is_saucepan_out: true).target == :saucepan
+  expect street.receive(plumb(center(0) + 96, :roadway), is_saucepan_out: true).target == :roadway
+}

@@ -108,3 +108,8 @@ test "every count that the clerk gives for a theory is true" {
 
   expect reviewed.size == Theory.all.size
 }
+
+test "a rivet out in the road isn't within thirty feet of one at the next house along" {
+  // They're twenty-five feet apart along the street and thirty across it, which makes thirty-nine.
+  expect score(:company, [plumb(0, :frontage), plumb(25, :roadway)]).hits == 0
+}
