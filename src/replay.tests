@@ -3,6 +3,7 @@
 import ./almanac
 import ./cast { Premises, Target, Vendor }
 import ./fall
+import ./fixtures { mark, taped }
 import ./gang { Drop }
 import ./history { Entry, EntryId, Motive, Move }
 import ./reading { each_plan }
@@ -68,12 +69,12 @@ fn Scene.target(self, drop: Drop) -> Target {
   if east > 187 { return :railway }
   if @told.has(:lucky_spot) and not @told.has(:saucepan) {
     seconds = F64(drop.throw) / 40.0 + F64(drop.lodged) + fall.seconds(drop.floor)
-    if F64((east - east_of(@pitches[:chestnuts])).abs()) <= 24.0 * seconds { return :saucepan }
+    if taped(mark(drop), (east_of(@pitches[:chestnuts]), 12)) <= 24.0 * seconds { return :saucepan }
   }
 
   lot = (east + 187) / 25
   if drop.lane is :frontage { return :premises(@site.neighborhood.street.fronts[lot]) }
-  if not @pitches.has(:chestnuts) and (cart_east(drop.minute) - east).abs() <= 20 {
+  if not @pitches.has(:chestnuts) and taped(mark(drop), (cart_east(drop.minute), 12)) <= 20.0 {
     return :vendor(:chestnuts)
   }
 
@@ -95,12 +96,7 @@ fn Scene.people(self, minute: Int) -> List<(Int, Int)> {
 
 fn Scene.clearance(self, landing: Landing) -> Int {
   if landing.target is :saucepan { return 4 }
-  out = match landing.drop.lane {
-    :frontage => 0
-    :curb => 12
-    :roadway => 30
-  }
-
+  (_, out) = mark(landing.drop)
   distances = @people(landing.drop.minute).map(((east, across)) => {
     ((east - landing.drop.east()).pow(2) + (across - out).pow(2)).isqrt()
   })
@@ -173,8 +169,8 @@ fn Scene.strike_causes(self, landing: Landing) -> List<EntryId> {
   [@past.size - 1]
 }
 
-test "each rivet finds what was under it, and is measured to the nearest of all the people" {
-  finished = site.raise(each_plan())
+fn check_landings(plan: Plan) {
+  finished = site.raise(plan)
   var scene = Scene.new(finished)
   for entry in finished.neighborhood.history.entries {
     if entry.event is :landed(landing) {
@@ -184,6 +180,14 @@ test "each rivet finds what was under it, and is measured to the nearest of all 
 
     scene.play(entry)
   }
+}
+
+test "each rivet finds what was under it, and is measured to the nearest of all the people" {
+  check_landings(each_plan())
+}
+
+test "in any street, a rivet only strikes what it can reach" (seed: Int) {
+  check_landings(Plan { seed, floors: 12 })
 }
 
 test "a tale happens just when the street is ready for it, and is owed to what made it ready" {

@@ -1,4 +1,4 @@
-import ./fixtures { plumb }
+import ./fixtures { mark, plumb, taped }
 import ./reading { Book, between, figures, flowed, read_book }
 import ./prose
 
@@ -61,7 +61,7 @@ fn recount(book: Book, theory: Theory, first: Int, last: Int) -> List<Int> {
       :tuesdays => record.date.starts_with("Tuesday")
       :oddness => record.number % 2 == 1
       :homing => drops[at].east() < 0
-      :company => at > 0 and (drops[at].east() - drops[at - 1].east()).abs() <= 30
+      :company => at > 0 and taped(mark(drops[at]), mark(drops[at - 1])) <= 30.0
       :appetite => record.clock.starts_with("11:")
     }
 
@@ -112,4 +112,13 @@ test "every count that the clerk gives for a theory is true" {
 test "a rivet out in the road isn't within thirty feet of one at the next house along" {
   // They're twenty-five feet apart along the street and thirty across it, which makes thirty-nine.
   expect score(:company, [plumb(0, :frontage), plumb(25, :roadway)]).hits == 0
+}
+
+test "two rivets keep company just when a thirty-foot tape would reach, wherever they land" {
+  one = plumb(0, each(gang.Lane.all))
+  lane = each(gang.Lane.all)
+  for east in -45..=45 {
+    other = plumb(east, lane)
+    expect (score(:company, [one, other]).hits == 1) == (taped(mark(one), mark(other)) <= 30.0)
+  }
 }
