@@ -30,6 +30,8 @@
   a beam cools it, but isn't part of its fall.
 - "Nearest soul", and the audit's nearest miss, are measured from where a rivet first comes down to
   the vendors, the keepers and the nephew. It may then bounce twenty feet, as into Mrs. Bassi's stove.
+- Every distance in the street is a straight line. The curb is 12 feet out from the house fronts, and
+  the road 30.
 - A tale happens at most once in a job, and at most one happens in an evening.
 - A vendor's move counts as an event in the audit, and an event with several rivets behind it counts
   in full for each.

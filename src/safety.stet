@@ -11,6 +11,11 @@ fn distance_squared(a: Spot, b: Spot) -> Int {
   (a.east - b.east) * (a.east - b.east) + (a.across - b.across) * (a.across - b.across)
 }
 
+// Whether another spot is no farther off than this, in a straight line.
+pub fn Spot.is_within(self, feet: F64, other: Spot) -> Bool {
+  F64(distance_squared(self, other)) <= feet * feet
+}
+
 // Where someone is standing by the time that the rivet arrives.
 fn step_clear(stand: Spot, impact: Spot) -> Spot {
   claim (result.east - impact.east).abs() >= 4 or (result.across - impact.across).abs() >= 4

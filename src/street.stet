@@ -10,7 +10,7 @@ pub const lot_count = 15
 pub const lot_width = 25  // feet
 const middle_lot = 7      // The tower stands behind this lot and the two beside it.
 
-const bounce = 20    // the feet that a rivet may skip along the pavement
+const bounce = 20.0  // the feet that a rivet may skip along the pavement
 const sprint = 24.0  // the nephew's speed, in feet per second
 
 pub type Lot = Int where 0 <= it < lot_count
@@ -27,6 +27,9 @@ table across(lane: Lane) -> Int {
   :curb     => 12
   :roadway  => 30
 }
+
+// Where a rivet first comes down.
+pub fn impact_of(drop: Drop) -> Spot { Spot { east: drop.east(), across: across(drop.lane) } }
 
 pub type Street {
   pub readonly fronts: List<Premises>,  // by lot
@@ -166,7 +169,7 @@ pub fn Street.receive(self, drop: Drop, is_saucepan_out: Bool = false) -> Landin
   claim identical(result.drop, drop)
   claim @keeps_all_clear(result)
 
-  impact = Spot { east: drop.east(), across: across(drop.lane) }
+  impact = impact_of(drop)
   is_caught = is_saucepan_out and @is_within_sprint(drop)
   var crowd = @crowd(drop.minute)
   if is_caught { crowd.push(impact) }  // The nephew runs right under it, and has to step clear too.
@@ -181,15 +184,15 @@ pub fn Street.receive(self, drop: Drop, is_saucepan_out: Bool = false) -> Landin
 
 // The nephew sets off from his aunt's cart as soon as a bad throw leaves the tongs.
 fn Street.is_within_sprint(self, drop: Drop) -> Bool {
-  cart = @pitch(:chestnuts) else return false
+  cart = Spot { east: center(@pitch(:chestnuts) else return false), across: across(:curb) }
   warning = gang.flight_seconds(drop.throw) + F64(drop.lodged) + fall.seconds(drop.floor)
-  lot_at(drop.east()) is not none and F64((drop.east() - center(cart)).abs()) <= sprint * warning
+  lot_at(drop.east()) is not none and cart.is_within(sprint * warning, impact_of(drop))
 }
 
 fn Street.target(self, drop: Drop) -> Target {
   lot = lot_at(drop.east()) else return if drop.east() < 0 { :river } else { :railway }
   if drop.lane is :frontage { return :premises(@fronts[lot]) }
-  if @roaming_cart(drop.minute) is some(cart) and (cart.east - drop.east()).abs() <= bounce {
+  if @roaming_cart(drop.minute) is some(cart) and cart.is_within(bounce, impact_of(drop)) {
     return :vendor(:chestnuts)
   }
 

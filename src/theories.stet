@@ -3,6 +3,7 @@
 import ./almanac
 import ./fall { Floor }
 import ./gang { Drop }
+import ./street { impact_of }
 
 // `odds` is how many rivets it takes, by chance alone, for one to bear the theory out.
 pub table Theory | title: Str      | odds: Int | evidence: Str {
@@ -19,7 +20,7 @@ fn Theory.is_borne_out(self, drops: [Drop], at: Size) -> Bool {
     :tuesdays => almanac.weekday(drop.day) == "Tuesday"
     :oddness => drop.number % 2 == 1
     :homing => drop.east() < 0
-    :company => at > 0 and (drop.east() - drops[at - 1].east()).abs() <= 30
+    :company => at > 0 and impact_of(drop).is_within(30.0, impact_of(drops[at - 1]))
     :appetite => drop.minute / 60 == 11
   }
 }
