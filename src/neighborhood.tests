@@ -164,6 +164,27 @@ test "neighbors meet because of the move that brought them together" (seed: Int)
     == moves
 }
 
+test "a move from one side of a door to the other doesn't bring a vendor to it" {
+  var here = settled(23)
+  door = here.street.lot_of(:bird_shop)
+  expect here.street.pitch(:cornet) == door
+  here.drop(plumb(0, :roadway))
+  here.move(8, :cornet, door - 1, :design, [0])
+  here.pass_days(8, 40)
+  expect not here.history.has(:canaries)
+}
+
+test "neighbors who change places haven't just met" {
+  var here = settled(9)
+  his = here.street.pitch(:knives) else panic("he has a pitch")
+  expect (here.east_of(:umbrellas) - here.east_of(:knives)).abs() == 25
+  here.drop(plumb(0, :roadway))
+  here.move(8, :umbrellas, his, :design, [0])
+  expect (here.east_of(:umbrellas) - here.east_of(:knives)).abs() == 25
+  here.pass_days(8, 40)
+  expect not here.history.has(:sword_sticks)
+}
+
 test "a hopeful move is owed to the last one too, if that brought the spot in sight" {
   var here = settled(1)
   here.drop(plumb(0, :roadway))
