@@ -220,6 +220,34 @@ test "a tale happens just when the street is ready for it, and is owed to what m
   expect entries.filter(entry => entry.event is :turned(_)) == expected
 }
 
+// Whether the two that a need asks for are side by side, or none if it's another kind of need.
+fn Scene.are_together(self, need: Need) -> Bool? {
+  (here, there): (Int?, Int?) = match need {
+    :beside(one, other) => (@pitches.get(one), @pitches.get(other))
+    :at_door(vendor, premises) => (@pitches.get(vendor), @lot_of(premises))
+    else => return none
+  }
+
+  here is some(a) and there is some(b) and (a - b).abs() <= 1
+}
+
+test "moves are only thanked for a meeting if one of them found the two apart" (seed: Int) {
+  finished = site.raise(Plan { seed, floors: 24 })
+  entries = finished.neighborhood.history.entries
+  for entry in entries {
+    :turned(turn) = entry.event else continue
+    moves = entry.causes.filter(cause => entries[cause].event is :moved(_))
+    for need in tale.of(turn).needs {
+      if moves.is_empty() or Scene.new(finished).are_together(need) is none { continue }
+      expect moves.any(move => {
+        var scene = Scene.new(finished)
+        for earlier in entries[..move] { scene.play(earlier) }
+        scene.are_together(need) == false
+      })
+    }
+  }
+}
+
 // The free pitch with the lowest score, and the westernmost of those.
 fn Scene.best_free_pitch(self, score: fn(Lot) -> Int) -> Lot {
   List.filled_by(15, lot => Lot(lot)).filter(lot => @holder(lot) is none).min_by(lot => score(lot))
