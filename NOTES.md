@@ -33,6 +33,9 @@
 - Every distance in the street is a straight line. The curb is 12 feet out from the house fronts, and
   the road 30.
 - A tale happens at most once in a job, and at most one happens in an evening.
+- Two vendors meet, or a vendor and a shop, only once a move has brought them side by side for three
+  days. That's owed to the moves that put them there. Those who start side by side have to be parted
+  first, and shifting from one side to the other doesn't count.
 - A vendor's move counts as an event in the audit, and an event with several rivets behind it counts
   in full for each.
 - The counts that the clerk gives for his theories are true. What "chance would give" is his own

@@ -96,8 +96,15 @@ pub fn History.landings(self) -> List<Landing> {
 pub fn History.drops(self) -> List<Drop> { @landings().map(landing => landing.drop) }
 
 // The entry that put a vendor in his present pitch, unless he has always had it.
-pub fn History.last_move(self, vendor: Vendor) -> EntryId? {
-  id = try @entries.find_last_where(entry => entry.event is :moved(move) and move.vendor == vendor)
+pub fn History.last_move(self, vendor: Vendor) -> EntryId? { last_move_in(@entries, vendor) }
+
+// The same, for the pitch that he had just after this entry.
+pub fn History.last_move_by(self, then: EntryId, vendor: Vendor) -> EntryId? {
+  last_move_in(@entries[..then + 1], vendor)
+}
+
+fn last_move_in(entries: [Entry], vendor: Vendor) -> EntryId? {
+  id = try entries.find_last_where(entry => entry.event is :moved(move) and move.vendor == vendor)
   id
 }
 

@@ -90,10 +90,7 @@ fn Neighborhood.meet(self, need: Need, now: Circumstances) -> List<EntryId>? {
     }
     :unless(turn) => provided(not @history.has(turn))
     :let_to_another(premises) => [try @history.letting_of(premises)]
-    :beside(one, other) => {
-      near = try @near(one, try @street.pitch(other), now.day)
-      near + try @near(other, try @street.pitch(one), now.day)
-    }
+    :beside(one, other) => @near(one, try @street.pitch(other), now.day, neighbor: other)
     :at_door(vendor, premises) => @near(vendor, @street.lot_of(premises), now.day)
     :dry => provided(not now.weather.is_wet())
     :frost => provided(now.weather.is_freezing())
@@ -103,12 +100,36 @@ fn Neighborhood.meet(self, need: Need, now: Circumstances) -> List<EntryId>? {
   }
 }
 
-// Whether a vendor has stood within a lot of this one long enough to be noticed, and the move that
-// put him there, if any did.
-fn Neighborhood.near(self, vendor: Vendor, lot: Lot, day: Size) -> List<EntryId>? {
-  if ((try @street.pitch(vendor)) - lot).abs() > 1 { return none }
-  move = @history.last_move(vendor) else return []
-  if day - @history.entries[move].day >= days_to_be_noticed { [move] } else { none }
+// Whether a vendor has stood long enough to be noticed within a lot of this one, or of the neighbor
+// who now has it, and the moves that brought them together. There are none if they've never been
+// apart.
+fn Neighborhood.near(
+  self,
+  vendor: Vendor,
+  lot: Lot,
+  day: Size,
+  neighbor: Vendor? = none,
+) -> List<EntryId>? {
+  claim if result is some(ids) { @history.holds(ids) }
+
+  var here: Lot? = @street.pitch(vendor), there: Lot? = lot
+  if not are_adjoining(here, there) { return none }
+
+  // Undo their moves, the latest first, until they're apart.
+  for id, entry in reverse @history.entries {
+    :moved(move) = entry.event else continue
+    if move.vendor == vendor { here = move.from }
+    if move.vendor == neighbor { there = move.from }
+    if are_adjoining(here, there) { continue }
+    if day - entry.day < days_to_be_noticed { return none }
+    return [vendor, neighbor].filter_map(mover => @history.last_move_by(id, try mover))
+  }
+
+  []
+}
+
+fn are_adjoining(one: Lot?, other: Lot?) -> Bool {
+  one is some(a) and other is some(b) and (a - b).abs() <= 1
 }
 
 // A need that nobody is to thank for.

@@ -154,6 +154,7 @@ test "there's no washing out to bring down in the rain" {
 test "neighbors meet because of the move that brought them together" (seed: Int) {
   var here = settled(seed)
   here.drop(plumb(0, :roadway))
+  here.move(8, :cornet, 0, :design, [0])  // They may have started side by side.
   here.move(8, :knives, 12, :design, [0])
   here.move(8, :cornet, 13, :design, [0])
   here.pass_days(8, 10)

@@ -20,7 +20,11 @@ data Scene {
   last_moves: Map<Vendor, EntryId> = Map(),
   lettings: Map<Premises, EntryId> = Map(),
   told: Map<Turn, EntryId> = Map(),
+  // the moves that last brought a need's two together
+  gatherings: Map<Need, List<EntryId>> = Map(),
 }
+
+const all_needs: List<Need> = tale.all.flat_map(candidate => candidate.needs)
 
 fn Scene.new(site: Site) -> Scene {
   Scene { site, pitches: Map.of_pairs(Street.new(site.plan.seed).pitches()) }
@@ -31,8 +35,12 @@ fn Scene.play(edit self, entry: Entry) {
   match entry.event {
     :landed(_) => {}
     :moved(move) => {
+      apart = all_needs.filter(need => @are_together(need) == false)
       @pitches[move.vendor] = move.to
       @last_moves[move.vendor] = id
+      for need in apart {
+        if @are_together(need) == true { @gatherings[need] = @last_moves_for(need) }
+      }
     }
     :turned(turn) => {
       @told[turn] = id
@@ -105,10 +113,25 @@ fn Scene.clearance(self, landing: Landing) -> Int {
   max(4, distances.min() else panic("there are people in the street"))
 }
 
-// The move that brought a vendor, if any did, provided that it's three days old.
-fn Scene.arrival(self, vendor: Vendor, day: Int) -> List<EntryId>? {
-  move = @last_moves.get(vendor) else return []
-  if day >= @past[move].day + 3 { [move] } else { none }
+// Whether the two that a need asks for are side by side, or none if it's another kind of need.
+fn Scene.are_together(self, need: Need) -> Bool? {
+  (here, there): (Int?, Int?) = match need {
+    :beside(one, other) => (@pitches.get(one), @pitches.get(other))
+    :at_door(vendor, premises) => (@pitches.get(vendor), @lot_of(premises))
+    else => return none
+  }
+
+  here is some(a) and there is some(b) and (a - b).abs() <= 1
+}
+
+fn Scene.last_moves_for(self, need: Need) -> List<EntryId> {
+  movers: List<Vendor> = match need {
+    :beside(one, other) => [one, other]
+    :at_door(vendor, _) => [vendor]
+    else => []
+  }
+
+  movers.filter_map(vendor => @last_moves.get(vendor))
 }
 
 // The entries to thank for a need, or none if it isn't met.
@@ -118,12 +141,10 @@ fn Scene.thanks(self, need: Need, day: Size, heat: Int?) -> List<EntryId>? {
     :after(turn, days) => (day >= @past[try @told.get(turn)].day + days, [@told[turn]])
     :unless(turn) => (not @told.has(turn), [])
     :let_to_another(premises) => (true, [try @lettings.get(premises)])
-    :beside(one, other) => (
-      ((try @pitches.get(one)) - (try @pitches.get(other))).abs() == 1,
-      (try @arrival(one, day)) + (try @arrival(other, day)),
-    )
-    :at_door(vendor, premises) =>
-      (((try @pitches.get(vendor)) - @lot_of(premises)).abs() <= 1, try @arrival(vendor, day))
+    :beside(_, _) | :at_door(_, _) => {
+      moves = @gatherings.get(need) else []
+      (@are_together(need) == true and moves.all(move => day >= @past[move].day + 3), moves)
+    }
     :dry => (weather.sky is :clear | :overcast | :fog, [])
     :frost => (weather.air <= 32, [])
     :springtime => (almanac.date(day).month is 4 | 5, [])
@@ -190,8 +211,8 @@ test "in any street, a rivet only strikes what it can reach" (seed: Int) {
   check_landings(Plan { seed, floors: 12 })
 }
 
-test "a tale happens just when the street is ready for it, and is owed to what made it ready" {
-  finished = site.raise(each_plan())
+fn check_tales(plan: Plan) {
+  finished = site.raise(plan)
   var scene = Scene.new(finished), expected = List<Entry>()
   entries = finished.neighborhood.history.entries
   for day in 0..finished.plan.days() {
@@ -220,15 +241,12 @@ test "a tale happens just when the street is ready for it, and is owed to what m
   expect entries.filter(entry => entry.event is :turned(_)) == expected
 }
 
-// Whether the two that a need asks for are side by side, or none if it's another kind of need.
-fn Scene.are_together(self, need: Need) -> Bool? {
-  (here, there): (Int?, Int?) = match need {
-    :beside(one, other) => (@pitches.get(one), @pitches.get(other))
-    :at_door(vendor, premises) => (@pitches.get(vendor), @lot_of(premises))
-    else => return none
-  }
+test "a tale happens just when the street is ready for it, and is owed to what made it ready" {
+  check_tales(each_plan())
+}
 
-  here is some(a) and there is some(b) and (a - b).abs() <= 1
+test "in any street, each tale has the causes that the model gives it" (seed: Int) {
+  check_tales(Plan { seed, floors: 24 })
 }
 
 test "moves are only thanked for a meeting if one of them found the two apart" (seed: Int) {
