@@ -1,4 +1,5 @@
 import ./reading { Book, flowed, read_book }
+import ./site
 
 // The tale in which the rivet fell that another tale's words are about.
 table subject(turn: Turn) -> Turn {
@@ -54,4 +55,15 @@ test "a tale's blanks are filled from the record of the rivet that it's about" {
 
   // If a new tale with a blank is left here, add a plan in which it happens.
   expect untold == []
+}
+
+test "Senator isn't new to the cornet in a street where he began beside it" {
+  book = read_book(site.Plan { seed: 19, floors: 48 })
+  rows = book.survey().map(row => row.2)
+  wagon = rows.find_where(row => row.starts_with("Mr. Dooley")) else panic("he has a pitch")
+  cornet = rows.find_where(row => row.starts_with("Mr. Lindqvist")) else panic("so has he")
+  expect (wagon - cornet).abs() == 1
+
+  waltz = book.history.find(:horse_waltzes) else panic("they're parted, and meet again")
+  expect not book.passages[waltz].text.contains("first time")
 }
