@@ -21,6 +21,12 @@ test "a tale only sends someone to where a rivet has already fallen" {
   }
 }
 
+// The street only knows that the two have just come together, and they may have been so before.
+test "no meeting is called a first" {
+  meetings = all.filter(tale => tale.needs.any(need => need is :beside(_, _) | :at_door(_, _)))
+  expect meetings.filter(tale => tale.text.contains("first")).map(tale => tale.turn) == []
+}
+
 test "every tale happens in some street, and no street has them all" {
   set_time_limit(120s)
   var unseen = Set.of(Turn.all)
