@@ -56,8 +56,8 @@ pub const tales: List<Tale> = [
     effects: [:becomes(:vendor(:ice), "iceman, with performing horse")],
     title: "Senator's waltz",
     text: """
-      Senator, standing next to the cornet for the first time, lifted one foot, then another, and
-      waltzed, with the wagon. Mr. Dooley was told when he bought him that he had been with a dairy.
+      Senator, finding himself next to the cornet, lifted one foot, then another, and waltzed,
+      with the wagon. Mr. Dooley was told when he bought him that he had been with a dairy.
       """,
   },
   Tale {
@@ -111,8 +111,8 @@ pub const tales: List<Tale> = [
     needs: [:beside(:chestnuts, :cornet), :frost],
     title: "the thawing of the cornet",
     text: """
-      Mr. Lindqvist, being next to the stove, has had warm fingers for the first time in any winter,
-      and it turns out that the tune has a fast part.
+      Mr. Lindqvist, being next to the stove, has warm fingers in spite of the frost, and it turns
+      out that the tune has a fast part.
       """,
   },
   Tale {
