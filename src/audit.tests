@@ -170,3 +170,35 @@ test "had the winner been caught, we lose what only the real job has, and gain t
   // The plans have to reach each wording: with and without a loss, and with and without a gain.
   expect outcomes.size == 4
 }
+
+fn Book.second_run(self) -> Book {
+  read_book(Plan { ..@site.plan, saved: @record(ranking(@history)[0]).number })
+}
+
+// Who moved and where to, in order.
+fn arrivals(entries: [history.Entry]) -> List<(Vendor, street.Lot)> {
+  entries.filter_map(entry => if entry.event is :moved(move) {
+    (move.vendor, move.to)
+  } else {
+    none
+  })
+}
+
+// The moves that are owed to the winner, and that the second run never makes.
+fn Book.unmade_moves(self) -> List<(Vendor, street.Lot)> {
+  owed = descendants(@history, ranking(@history)[0]).map(id => @history.entries[id])
+  made = arrivals(@second_run().history.entries)
+  arrivals(owed).filter(arrival => not made.has(arrival))
+}
+
+test "other rivets haven't seen to all of it, if they leave some of its moves unmade" {
+  book = read_book(Plan { seed: 4, floors: 10 })
+  expect not book.unmade_moves().is_empty()
+  expect not book.verdict().contains("would have seen to all of it in time.")
+}
+
+test "other rivets don't find people in other places, if everybody moves just as before" {
+  book = read_book(Plan { seed: 148, floors: 10 })
+  expect arrivals(book.history.entries) == arrivals(book.second_run().history.entries)
+  expect not book.verdict().contains("standing in other places")
+}
