@@ -202,3 +202,38 @@ test "other rivets don't find people in other places, if everybody moves just as
   expect arrivals(book.history.entries) == arrivals(book.second_run().history.entries)
   expect not book.verdict().contains("standing in other places")
 }
+
+// Holds what's said of the other rivets to what they do in the second run.
+fn check_other_rivets(plan: Plan) {
+  book = read_book(plan)
+  other = book.second_run()
+  said = between(book.verdict(), "that it was caught. ", ". ")
+  if book.tales().all(title => other.tales().has(title)) {
+    expect said
+      == "I find that other rivets would have seen to all of it in time"
+        + match book.unmade_moves().size {
+          0 => ""
+          1 => ", but for one move"
+          else => ", but for {prose.in_words(book.unmade_moves().size)} moves"
+        }
+
+    return
+  }
+
+  struck = Map.of(book.history.landings(), landing => (landing.drop.number, landing.target))
+  finds_others = other.history.landings().any(landing => {
+    struck.get(landing.drop.number) is some(target) and target != landing.target
+  })
+
+  expect said
+    == "Other rivets do what they can"
+      + if finds_others { ", but they find people standing in other places" } else { "" }
+}
+
+test "the audit says only what the other rivets do in its second run" {
+  for plan in reading.plans + rare_plans { check_other_rivets(plan) }
+}
+
+test "in any street, the audit says only what the other rivets do" (seed: Int) {
+  check_other_rivets(Plan { seed, floors: 12 })
+}
