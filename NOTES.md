@@ -38,6 +38,8 @@
   first, and shifting from one side to the other doesn't count.
 - A vendor's move counts as an event in the audit, and an event with several rivets behind it counts
   in full for each.
+- What "we go without" in the audit's second run is tales. If none is lost, he counts the winner's moves
+  that never happen, where a move happens if that vendor ever moves to that pitch.
 - The counts that the clerk gives for his theories are true. What "chance would give" is his own
   rough figure. A review counts the rivets since he framed the theory, and "the one before" the first
   of those is the last that fell before he framed it.

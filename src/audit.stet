@@ -156,14 +156,19 @@ fn had_it_been_caught(site: Site, root: EntryId) -> Text {
     "As a check, I have worked the whole job over again on the supposition that it was caught.",
   ]
   if lost.is_empty() {
+    unmade = unmade_moves(real, root, other.history)
+    but = if unmade == 0 { "" } else { ", but for {prose.counted(unmade, "move", "moves")}" }
     sentences.push(
-      "I find that other rivets would have seen to all of it in time. I prefer to think of it as the one that did not wait to be asked."
+      "I find that other rivets would have seen to all of it in time{but}. I prefer to think of it as the one that did not wait to be asked."
     )
   } else {
-    sentences.push(
-      "Other rivets do what they can, but they find people standing in other places. "
-        + "We go without {sample(lost)}."
-    )
+    but = if strikes_differ(real, other.history) {
+      ", but they find people standing in other places"
+    } else {
+      ""
+    }
+
+    sentences.push("Other rivets do what they can{but}. We go without {sample(lost)}.")
   }
 
   if not gained.is_empty() {
@@ -185,6 +190,31 @@ fn had_it_been_caught(site: Site, root: EntryId) -> Text {
 fn only_in(one: History, other: History) -> List<Turn> {
   one.entries.filter_map(entry => {
     if entry.event is :turned(turn) and not other.has(turn) { turn } else { none }
+  })
+}
+
+// Counts the moves that follow from a rivet, to a pitch that the vendor never moves to without it.
+fn unmade_moves(real: History, root: EntryId, other: History) -> Size {
+  var unmade = 0
+  for id, follows in reckoning.consequences(real, root) {
+    :moved(move) = real.entries[id].event else continue
+    is_made = other.entries.any(entry => {
+      entry.event is :moved(again) and again.vendor == move.vendor and again.to == move.to
+    })
+
+    if follows and not is_made { unmade += 1 }
+  }
+
+  unmade
+}
+
+// Whether some rivet falls in both histories, and finds something else beneath it.
+fn strikes_differ(one: History, other: History) -> Bool {
+  landings = other.landings()
+  one.landings().any(landing => {
+    landings.any(
+      again => again.drop.number == landing.drop.number and again.target != landing.target
+    )
   })
 }
 
