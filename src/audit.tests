@@ -1,4 +1,5 @@
 // These tests work out each statement of the closing audit afresh, from the ledger and the history.
+import ./plate
 import ./reading { Book, between, each_plan, figures, flowed, read_book }
 
 // Short jobs that end in the rarer verdicts: a tie, a winner that only prevented things, one that
@@ -236,4 +237,24 @@ test "the audit says only what the other rivets do in its second run" {
 
 test "in any street, the audit says only what the other rivets do" (seed: Int) {
   check_other_rivets(Plan { seed, floors: 12 })
+}
+
+// Only about one seed in some hundred thousands gives this job, and one in tens of millions the
+// next.
+test "if nothing came of any rivet, the first to fall wins by seniority" {
+  book = read_book(Plan { seed: 377_437, floors: 10 })
+  expect book.history.entries.size == 5 and book.remarks.size == 5
+  expect book.verdict().count(": 0, beginning with nothing.") == 5
+  expect book.verdict().contains("is therefore, by seniority, {book.record(0).citations()[0]},")
+  expect between(book.verdict(), "To it we owe: ", " As a check")
+    == "Nothing, but it was the first to do it."
+}
+
+test "if no rivet is dropped, the street is unchanged and the audit names none" {
+  book = read_book(Plan { seed: 9_518_168, floors: 10 })
+  expect book.site.ledger.total().dropped == 0
+  expect book.text.contains("\nPersons hurt: none.\n") and not book.text.contains("THEORIES")
+  expect flowed(book.text).count("No change.") == Vendor.all.size
+  expect book.verdict().contains("None was dropped.") and not book.verdict().contains("No. ")
+  expect not plate.draw(book.site).contains("mattered most")
 }
