@@ -1,5 +1,5 @@
 // These tests run the real main on a simulated machine.
-import server/scenarios { CommandResult, read_file, run_command }
+import server/scenarios { CommandResult, read_file, run_command, write_file }
 
 fn with_tool(scene: fn()) { scenarios.run(main, autostart: false, scene) }
 
@@ -40,6 +40,14 @@ test "the plate is saved beside the text, and never overwritten by it" with scen
     expect (read_file("a.svg") else "").starts_with("<svg ")
     expect run_command("--floors 10 --plate b.svg --out b.svg").exit_code == 2
     expect read_file("b.svg") == read_file("a.svg")
+  })
+}
+
+test "a file that's refused for being named twice keeps what it had" with scenarios {
+  with_tool(() => {
+    write_file("book.txt", "an earlier book")
+    expect run_command("--floors 10 --out book.txt --plate book.txt").exit_code == 2
+    expect read_file("book.txt") == "an earlier book"
   })
 }
 
