@@ -25,6 +25,7 @@
   stove is lit. In other jobs, a few may fall first. His catch still counts as a drop.
 - He's named best catcher twenty floors after the saucepan, or later if the ledger doesn't yet show
   that he misses the smallest share.
+- A file that's named for both the text and the plate is left as it was. If it's new, it gets the plate.
 - A floor takes four working days, and the forge is hoisted every sixth floor.
 - Seconds of fall are measured to the street, even if the rivet lands on a roof. Time spent lying on
   a beam cools it, but isn't part of its fall.

@@ -25,7 +25,8 @@ Build it with `stet release -o out/rivets`. Then:
     out/rivets --out book.txt --plate plate.svg   # saves it, with a drawing of every fall and move
     out/rivets --rivet 5979                       # accounts for any one rivet, dropped or not
 
-It exits with 2 for a bad option, and with 1 if it can't save a file.
+It exits with 2 for a bad option, or if the text and the plate would go to the same file, and with 1
+if it can't save a file.
 
 ## What's proved
 

@@ -40,13 +40,23 @@ fn main() -> u8 {
 
 fn deliver(options: Options, finished: site.Site, text: Str) {
   if options.plate is some(file) {
+    if is_text_file(file.path(), options.out) {
+      fail cli.invalid("rivets", "the text and the plate would go to the same file")
+    }
+
     io.save_or_print(file.path(), add => add(plate.draw(finished)))
 
-    // Two names can only be compared once the file exists.
-    if options.out is some(out) and io.is_same_file(file.path(), out.path()) {
+    // Two names for a new file can only be compared once it exists.
+    if is_text_file(file.path(), options.out) {
       fail cli.invalid("rivets", "--out and --plate are the same file, which now holds the plate")
     }
   }
 
   io.save_or_print(options.out?.path(), add => add(text))
+}
+
+// Whether this is the file that the text will go to, by --out or by the shell's doing.
+fn is_text_file(path: Path, out: cli.File?) -> Bool {
+  if out is some(named) { return io.is_same_file(path, named.path()) }
+  io.stat(path)?.kind == :file and io.is_same_file(path, "/dev/stdout")
 }
