@@ -74,10 +74,19 @@ pub fn standings(history: History) -> List<(EntryId, Int)> {
     }
   }
 
-  claim every at in 1..result.size { result[at - 1].1 >= result[at].1 }
+  // The earlier of two that tie comes first, as for the winner, so no rivet is listed twice.
+  claim every at in 1..result.size {
+    result[at - 1].1 > result[at].1
+      or (result[at - 1].1 == result[at].1 and result[at - 1].0 < result[at].0)
+  }
 
   var weights = List<(EntryId, Int)>()
   for id, entry in history.entries {
+    invariant every row in weights { row.0 < id }
+    invariant every a in 0..weights.size {
+      every b in 0..a { weights[b].0 < weights[a].0 }
+    }
+
     if entry.event is :landed(_) { weights.push((id, weight(history, id))) }
   }
 
