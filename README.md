@@ -40,19 +40,20 @@ plate, which are only tested.
   changes. Its wind, its heat and what it struck are only tested.
 - **A drop from a higher floor takes longer.** To the clerk's hundredth of a second, it's never
   quicker than in a vacuum, nor a fifth slower.
-- **Nobody in the survey is under a rivet.** No move loses a vendor. The whistle reaches every keeper
-  and every vendor, whether indoors, at a pitch or wheeling a cart. Each ends at least as far from the
-  rivet as its record says, which is at least four feet. That takes a step of at most four feet, which
-  there's time for from any floor. Working out the spot where it comes down is only tested, and so is
-  the nephew's step. A bounce isn't covered, and nor are the passers-by, who exist only in the
-  clerk's sentences.
+- **Nobody in the survey is under a rivet.** No move takes a vendor out of the street. The whistle
+  reaches every keeper and every vendor, whether indoors, at a pitch or wheeling a cart. Each ends
+  at least as far from the rivet as its record says, which is at least four feet. That takes a step
+  of at most four feet, which there's time for from any floor. Working out the spot where it comes
+  down is only tested, and so is the nephew's step. A bounce isn't covered, and nor are the
+  passers-by, who exist only in the clerk's sentences.
 - **Nothing happens without a rivet behind it.** Every entry but a fall has causes, they're earlier
   entries, and following them back ends at a fall. The rivets that are picked for an entry to be
   charged to fell before it, and it does follow from each. That the street gives an entry the right
   causes is only tested.
 - **No rivet mattered more than the one that's chosen,** and no earlier one mattered as much. The
-  standings leave out no rivet, give each its true count, and are in order. When the job is run again
-  with a rivet caught, that rivet never reaches the street. Comparing the two runs is only tested.
+  standings list each rivet once, with its true count, the largest first and the earlier on a tie.
+  When the job is run again with a rivet caught, that rivet never reaches the street. Comparing the
+  two runs is only tested.
 
 The compiler also keeps the clock, the disk and the machine's random numbers out of the job, the book
 and the plate.
@@ -64,7 +65,8 @@ the code's own assumptions failed, the program would stop before it printed anyt
 
 ## What's only tested
 
-Most of these run on the same seven jobs, of 10 to 102 floors.
+Most of these run on the same seven jobs, of 10 to 102 floors. What a rivet strikes, the tales and
+their causes, and the audit's second run are also tried on drawn seeds, in short towers.
 
 - **The printed words.** Tests read the book back, and match a passage to each entry of the history.
   They check every figure and place in a record, every blank in a tale, which rivets an entry is
@@ -72,7 +74,8 @@ Most of these run on the same seven jobs, of 10 to 102 floors.
 - **The audit.** Its totals, survey, standings and second run are worked out afresh, and so are the
   counts for the clerk's theories.
 - **The street's rules.** A plain model replays each job. It has to agree on what each rivet struck,
-  how near it came to anybody, which tale or move followed, and why.
+  how near it came to anybody, which tale or move followed, and why. A meeting is only charged to
+  moves if one of them found the two apart.
 - **The fall.** Times are within two hundredths of the textbook formula. A rivet drifts with the wind
   that its record gives, and its wind and heat fit that day's weather.
 - The chestnut seller's story, the plate, `--rivet` and the command line, and that a seed always gives
