@@ -1,21 +1,7 @@
 # Notes
 
 ## Open questions
-- The spec doesn't say how tall the tower is. It has 48 floors unless asked otherwise, and may have
-  from 10 to 102, the heights of the first skyscraper and of the tallest of the clerk's day.
-- Is the chestnut seller's story owed in every book, or is it an example? The spec also says that
-  consequences come from the simulated street, so it isn't forced. The street is laid out to make it
-  very likely. At 48 floors he's named best catcher in all but about one job in 700, though in one
-  in nine the first rivet after he's posted falls out of his reach. A tower that's too short tops
-  out before he has made his name.
-- The spec doesn't say what "mattered most" means. Here it's the rivet with the most entries that
-  follow from it, directly or through other entries. Of two that tie, the earlier wins. In nearly a
-  quarter of jobs, every tale would have happened without that rivet, and the audit says so. The
-  other choice is the rivet whose catching would change the most.
-- Is it enough for "nobody is ever hurt" that the surveyed people are four feet from where a rivet
-  first comes down, and that no sentence tells of an injury? A rivet may still bounce into the stove
-  that Mrs. Bassi is wheeling, or land in a customer's pudding, while the audit says that none came
-  nearer to anybody than four feet. The other choice is to simulate bounces and passers-by.
+None.
 
 ## Rules that must always hold
 1. The books balance: rivets heated equal rivets driven, rejected and dropped.
@@ -23,18 +9,28 @@
 3. A higher drop takes longer to land, and as long as a real rivet would.
 4. Nothing happens in the street without a rivet behind it, and an entry that cites a rivet cites
    an earlier one, and agrees with its record.
-5. Nobody is ever hurt.
+5. Nobody is ever hurt. It's enough that the surveyed people are four feet from where a rivet first
+   comes down, and that no sentence tells of an injury.
 6. No rivet mattered more than the one that the audit names.
-7. The same seed and height give the same book.
+7. The same seed, height and named rivets give the same book, in whatever order and however often
+   the rivets are named.
+8. Catching a rivet changes nothing that came before it. Up to the first real catch, the book is
+   word for word the true one, but for its title.
+9. The difference lists all that differs, as described below, and nothing else. Each count of
+   `--weigh` is what catching that rivet really loses.
+10. Every rule of the true book holds in a supposed one.
 
 ## Other rules
+- The tower has 48 floors unless asked otherwise, and may have from 10 to 102.
 - With no seed, it's job 208, in which the chestnut seller's story goes just as the spec tells it.
+  The story is owed only in that default job, with nothing supposed.
+- The rivet that "mattered most" has the most entries that follow from it, directly or through other
+  entries. Of two that tie, the earlier wins. `--weigh` gives the other view.
 - The nephew catches the next rivet that he can run to once he's posted, on the evening that the
   stove is lit. In other jobs, a few may fall first. His catch still counts as a drop.
 - He's named best catcher twenty floors after the saucepan, or later if the ledger doesn't yet show
   that he misses the smallest share.
-- A file that's named for both the text and the plate is left as it was. If it's new, it gets the
-  plate.
+- A refused command writes no file, even one that's new and is named for both the text and the plate.
 - A floor takes four working days, and the forge is hoisted every sixth floor.
 - Seconds of fall are measured to the street, even if the rivet lands on a roof. Time spent lying on
   a beam cools it, but isn't part of its fall.
@@ -56,3 +52,25 @@
 - The counts that the clerk gives for his theories are true. What "chance would give" is his own
   rough figure. A review counts the rivets since he framed the theory, and "the one before" the first
   of those is the last that fell before he framed it.
+
+### Supposed jobs
+- A rivet that's named by `--caught`, and would have fallen given the earlier catches, is a real
+  catch. It stays with its catcher, and is driven or rejected like any other. Any other named rivet
+  keeps its fate.
+- The book's title and the plate's caption say that it's a supposition, even if no catch is real.
+- The clerk notes a real catch where the fall would have been, under its date, with the rivet, the
+  time and the catcher. That's no event, and nothing is charged to it. So an evening's tale that
+  comes straight after the note names its own rivet.
+- The audit's second run catches its winner as well as the named rivets.
+- THE DIFFERENCE follows "The street" in a supposed audit, and compares that job with the true one.
+  It gives each named rivet by number, as "caught after all" or "would not have fallen anyway", and
+  both counts of drops. Then it has four lists, and leaves out any that's empty. If all are, "It
+  comes to much the same thing."
+  - The tales that only the true job has, with their dates, in its order.
+  - The same for the supposed job.
+  - The tales in both that shift by seven calendar days or more, in the supposed job's order.
+  - The vendors who end at another pitch or premises, in the closing survey's order and words.
+- `--weigh` counts, for each dropped rivet, the tales that would never happen were it caught too.
+  It prints the five largest counts, the earlier rivet first on a tie, and none of zero. If none is
+  left, or nothing was dropped, it says under its heading "Any of them could have been spared."
+  With `--caught`, it weighs the supposed job's drops against the supposed job.
