@@ -6,7 +6,7 @@ import ./history { EntryId, History }
 import ./ledger { Catcher, Flaw }
 import ./prose { Page }
 import ./reckoning
-import ./site { Plan, Site, raise }
+import ./site { Site, raise }
 import ./street { Street }
 import ./survey
 import ./tale { Turn }
@@ -145,7 +145,7 @@ pub fn descent(history: History, root: EntryId) -> List<Text> {
 // Runs the whole job again with this rivet caught, and compares the two streets.
 fn had_it_been_caught(site: Site, root: EntryId) -> Text {
   real = site.neighborhood.history
-  other = raise(Plan { ..site.plan, saved: real.rivet_behind(root).drop.number }).neighborhood
+  other = raise(site.plan.catching(real.rivet_behind(root).drop.number)).neighborhood
   lost = only_in(real, other.history)
   gained = only_in(other.history, real)
   displaced = Vendor.all.count(vendor => {

@@ -1,6 +1,7 @@
 // These tests work out each statement of the closing audit afresh, from the ledger and the history.
 import ./plate
 import ./reading { Book, between, each_plan, figures, flowed, read_book }
+import ./site { Plan }
 
 // Short jobs that end in the rarer verdicts: a tie, a winner that only prevented things, one that
 // made no difference, and one that prevented nothing.
@@ -141,7 +142,7 @@ test "had the winner been caught, we lose what only the real job has, and gain t
   for plan in reading.plans + rare_plans {
     book = read_book(plan)
     number = book.record(ranking(book.history)[0]).number
-    other = read_book(Plan { ..plan, saved: number })
+    other = read_book(Plan { ..plan, caught: plan.caught.union(Set.of([number])) })
     expect not reading.records(other.text).any(record => record.number == number)
 
     lost = book.tales().filter(title => not other.tales().has(title))
@@ -173,7 +174,8 @@ test "had the winner been caught, we lose what only the real job has, and gain t
 }
 
 fn Book.second_run(self) -> Book {
-  read_book(Plan { ..@site.plan, saved: @record(ranking(@history)[0]).number })
+  winner = @record(ranking(@history)[0]).number
+  read_book(Plan { ..@site.plan, caught: @site.plan.caught.union(Set.of([winner])) })
 }
 
 // Who moved and where to, in order.

@@ -88,7 +88,11 @@ pub spec fn Drop.agrees_with(self, rivet: Rivet) -> Bool {
 }
 
 // The ledger's line for a rivet, and the particulars of its fall if it had one.
-pub data Outcome { rivet: Rivet, drop: Drop? }
+pub data Outcome {
+  rivet: Rivet,
+  drop: Drop?,
+  is_saved: Bool = false,  // It would have fallen, but for being a sure catch.
+}
 
 pub fn Shift.work(
   self,
@@ -111,9 +115,12 @@ pub fn Shift.work(
   throw = throw_feet(floor, rng.between(10, widest_span))
   wind = @weather.wind * (60 + floor) / 60 + rng.between(-3, 3)
   rivet.catcher = hand.catcher
-  if is_sure_catch or not rng.chance(chance_of_miss(throw, wind, hand)) {
+
+  // This is drawn even for a sure catch, so that a rivet that wouldn't have fallen keeps its fate.
+  is_missed = rng.chance(chance_of_miss(throw, wind, hand))
+  if is_sure_catch or not is_missed {
     rivet.fate = drive(edit rng, forge_heat, throw, @weather)
-    return Outcome { rivet, drop: none }
+    return Outcome { rivet, drop: none, is_saved: is_missed }
   }
 
   rivet.fate = :dropped

@@ -42,3 +42,19 @@ test "the gang works from eight to five, and stops for lunch" (seed: Int, day: u
   expect heats.is_sorted() and heats.size > 150
   expect heats.all(minute => 8 * 60 <= minute < 17 * 60 and minute / 60 != 12)
 }
+
+test "a rivet that's saved from falling is driven or rejected as often as any other" {
+  // Everything from this floor is a long throw, and this hand misses about a tenth of them.
+  hands: List<Hand> = [Hand { catcher: :doyle, clumsiness: 20.0 }]
+  weather = Weather { air: 40, wind: 0, sky: :rain }
+  shift = Shift { day: almanac.first_day(6), weather, hands }
+  thrown = List
+    .filled_by(50_000, at => shift.work(7, at + 1, 600, is_sure_catch: true))
+    .filter(outcome => outcome.rivet.catcher is not none)
+  saved = thrown.filter(outcome => outcome.is_saved)
+  fate = each(ledger.Fate.driven, :rejected(:cold), :rejected(:loose))
+  share = F64(thrown.count(outcome => outcome.rivet.fate == fate)) / F64(thrown.size)
+  expected = share * F64(saved.size)
+  found = F64(saved.count(outcome => outcome.rivet.fate == fate))
+  expect expected > 20.0 and (found - expected).abs() < 3.0 * expected.sqrt()
+}

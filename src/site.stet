@@ -2,6 +2,7 @@
 import ./almanac
 import ./fall
 import ./gang { Shift }
+import ./history { EntryId }
 import ./ledger { Ledger }
 import ./neighborhood { Neighborhood }
 
@@ -10,16 +11,27 @@ pub type Floors = Int where 10 <= it <= fall.tallest
 pub data Plan {
   seed: Int,
   floors: Floors,
-  // the number of a rivet that's caught after all, to see what difference it made
-  saved: Int? = none,
+  caught: Set<Int> = Set(),  // the numbers of the rivets that are supposed caught
 }
 
 pub fn Plan.days(self) -> Size { @floors * almanac.days_per_floor }
+
+// The same job, with this rivet caught as well.
+pub fn Plan.catching(self, number: Int) -> Plan {
+  var plan = copy self
+  plan.caught.add(number)
+  plan
+}
+
+// A rivet that would have fallen, had it not been supposed caught. That's no event, so it stays out
+// of the history, and only marks the place where its landing would have been.
+pub data Catch { number: Int, next_entry: EntryId }
 
 pub type Site {
   pub readonly plan: Plan,
   pub readonly ledger: Ledger,
   pub readonly neighborhood: Neighborhood,
+  pub readonly catches: List<Catch> = [],
 }
   // Every rivet that the ledger calls dropped has been followed down to the street.
   claim @ledger.rivets.count(rivet => rivet.fate is :dropped)
@@ -34,12 +46,12 @@ pub type Site {
     1 <= record.drop.number <= @ledger.rivets.size
       and record.drop.agrees_with(@ledger.rivets[record.drop.number - 1])
   }
-  // The rivet that's supposed caught never reaches the street.
-  claim every record in @neighborhood.history.records() { record.drop.number != @plan.saved }
+  // A rivet that's supposed caught never reaches the street.
+  claim every record in @neighborhood.history.records() { not @plan.caught.has(record.drop.number) }
 
 // It may use no clock or other port, so the plan alone decides the job.
 pub fn raise(plan: Plan) -> Site uses nothing {
-  claim result.plan == plan
+  claim identical(result.plan, plan)
 
   var site = Site { plan, ledger: Ledger.new(), neighborhood: Neighborhood.new(plan.seed) }
   for day in 0..plan.days() {
@@ -59,7 +71,10 @@ fn Site.hands(self, day: Size) -> List<gang.Hand> {
 
 fn Site.heat_rivet(edit self, shift: Shift, minute: Size) {
   number = @ledger.next_number()
-  outcome = shift.work(@plan.seed, number, minute, is_sure_catch: @plan.saved == number)
+  outcome = shift.work(@plan.seed, number, minute, is_sure_catch: @plan.caught.has(number))
   @ledger.enter(outcome.rivet)
   if outcome.drop is some(drop) { @neighborhood.receive(drop, shift.weather, @ledger) }
+  if outcome.is_saved {
+    @catches.push(Catch { number, next_entry: @neighborhood.history.entries.size })
+  }
 }

@@ -37,7 +37,7 @@ test "catching one rivet changes nothing before it, and takes away what it did" 
   lighting = real.find(:stove_lit) else panic("the stove is lit")
   number = real.rivet_behind(lighting).drop.number
 
-  other = raise(Plan { ..plan, saved: number }).neighborhood.history
+  other = raise(plan.catching(number)).neighborhood.history
   expect other.entries[..lighting - 1] == real.entries[..lighting - 1]
   expect not other.drops().any(drop => drop.number == number)
   if other.find(:stove_lit) is some(id) { expect other.rivet_behind(id).drop.number > number }
@@ -84,4 +84,43 @@ test "the nephew takes every third throw from the morning after he's given a can
     catcher = rivet.catcher else continue
     expect (catcher is :nico) == (rivet.day > promoted and at % 3 == 1)
   }
+}
+
+test "naming rivets that wouldn't have fallen changes nothing at all" (seed: Int) {
+  real = raise(Plan { seed, floors: 10 })
+  var caught = Set<Int>()
+  for at, rivet in real.ledger.rivets {
+    if rivet.fate is not :dropped { caught.add(at + 1) }
+  }
+
+  supposed = raise(Plan { ..real.plan, caught })
+  expect supposed.catches == [] and supposed.ledger.rivets == real.ledger.rivets
+  expect supposed.neighborhood.history.entries == real.neighborhood.history.entries
+}
+
+test "a catch is real just if the rivet would have fallen, given the earlier catches" {
+  // Without the stove's rivet, the nephew joins later, and other hands take the later throws.
+  real = raise(Plan { seed: 208, floors: 18 })
+  falls = real.neighborhood.history.drops().map(drop => drop.number)
+  without_stove = raise(real.plan.catching(5454)).neighborhood.history.drops()
+  named = Set.of([5454] + (falls + without_stove.map(drop => drop.number)).filter(n => n > 9000))
+  supposed = raise(Plan { ..real.plan, caught: named })
+
+  var earlier = real.plan, expected = List<Catch>()
+  for number in named.keys().sorted() {
+    job = raise(earlier)
+    was = job.ledger.rivets[number - 1]
+    now = supposed.ledger.rivets[number - 1]
+    expect now.fate is not :dropped
+    expect now == if was.fate is :dropped { ledger.Rivet { ..was, fate: now.fate } } else { was }
+    landing = job.neighborhood.history.entries.find_where(
+      entry => entry.event is :landed(record) and record.drop.number == number
+    )
+    if landing is some(next_entry) { expected.push(Catch { number, next_entry }) }
+    earlier = earlier.catching(number)
+  }
+
+  expect supposed.catches == expected
+  expect falls.any(number => named.has(number) and not expected.any(one => one.number == number))
+  expect expected.any(one => not falls.has(one.number))
 }
