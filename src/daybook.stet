@@ -26,12 +26,14 @@ pub fn write(site: Site) -> Text uses nothing {
 }
 
 fn write_title(edit page: Page, plan: site.Plan) {
-  page.centered([
+  var lines: List<Text> = [
     "EVERY RIVET ACCOUNTED FOR",
     "being the daybook of Ambrose Tidd, site clerk,",
     "at the raising of the Consolidated Button Building, Marl Street",
     "Job {plan.seed}, of {plan.floors} floors",
-  ])
+  ]
+  if prose.supposition(plan.caught) is some(line) { lines.push(line) }
+  page.centered(lines)
   page.paragraph("""
     I am engaged to count rivets. Sorensen heats them and throws them, Doyle or Lahache catches them
     in a tin can, Big Walter bucks them up and Little Walter drives them. A rivet so treated is

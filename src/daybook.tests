@@ -206,3 +206,16 @@ test "every line fits the page" {
     expect line.char_count() <= prose.page_width
   }
 }
+
+test "the title says so if the job is a supposition, even if no catch is real" {
+  plan = Plan { seed: 208, floors: 10 }
+  titles = [plan, plan.catching(1), plan.catching(1).catching(5979)].map(job => {
+    reading.flowed(reading.between(write(site.raise(job)), "Marl Street\n", "\n\n"))
+  })
+
+  expect titles == [
+    "Job 208, of 10 floors",
+    "Job 208, of 10 floors On the supposition that No. 1 was caught",
+    "Job 208, of 10 floors On the supposition that two rivets were caught",
+  ]
+}

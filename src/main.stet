@@ -10,6 +10,7 @@ import ./site
 data Options {
   seed: Int = 208,  // the job's number, which decides the street, the weather and the misses
   floors: site.Floors = 48,  // the tower's height
+  caught: List<Int>,  // suppose that this rivet was caught, and tell of that job instead
   rivet: Int?,  // account for this one rivet instead of writing the daybook
   out: cli.File?,  // save the text to this file instead of printing it
   plate: cli.File?,  // also save a drawing of the tower and every fall to this file, as SVG
@@ -19,13 +20,16 @@ Options is cli.Cli { out as "-o --out" }
 
 fn main() -> u8 {
   options = cli.read<Options>("rivets") catch e { return cli.report(e) }
-  finished = site.raise(site.Plan { seed: options.seed, floors: options.floors })
+  plan = site.Plan { seed: options.seed, floors: options.floors, caught: Set.of(options.caught) }
+  finished = site.raise(plan)
+  if options.caught.any(number => finished.ledger.find(number) is none) {
+    return cli.report(never_heated("--caught", finished))
+  }
+
   text = match options.rivet {
     none => daybook.write(finished)
-    some(number) => inquiry.about(finished, number) else {
-      heated = finished.ledger.total().heated
-      return cli.report(cli.invalid("rivets", "--rivet must be 1 to {heated} for this job"))
-    }
+    some(number) =>
+      inquiry.about(finished, number) else return cli.report(never_heated("--rivet", finished))
   }
 
   deliver(options, finished, text) catch e {
@@ -36,6 +40,10 @@ fn main() -> u8 {
   }
 
   0
+}
+
+fn never_heated(option: Literal, finished: site.Site) -> cli.Error {
+  cli.invalid("rivets", "{option} must be 1 to {finished.ledger.total().heated} for this job")
 }
 
 fn deliver(options: Options, finished: site.Site, text: Str) {

@@ -3,6 +3,9 @@ import server/scenarios { CommandResult, read_file, run_command, write_file }
 
 fn with_tool(scene: fn()) { scenarios.run(main, autostart: false, scene) }
 
+// A run that succeeds, and prints these lines.
+fn printing(lines: Str) -> CommandResult { CommandResult { stdout: "{lines}\n" } }
+
 test "the daybook is printed, or saved" with scenarios {
   with_tool(() => {
     printed = run_command("--seed -3 --floors 10")
@@ -69,5 +72,58 @@ test "the default job tells the spec's story, in the spec's order" with scenario
     expect to_saucepan.contains("Mrs. Bassi now has the pitch") and to_saucepan.count("| No. ") == 1
     expect rest.contains("It is twenty floors since Nico caught")
     expect rest.contains("The rivet that mattered most is therefore No. ")
+  })
+}
+
+test "the book, the plate and the answer all tell of the supposed job" with scenarios {
+  with_tool(() => {
+    job = site.raise(site.Plan { seed: 208, floors: 12, caught: Set.of([5454, 12_968]) })
+    caught = each("--caught 5454 --caught 12968", "--caught 12968 --caught 5454 --caught 12968")
+    expect run_command("--floors 12 {caught} --plate a.svg").stdout == daybook.write(job)
+    expect read_file("a.svg") == plate.draw(job)
+    expect run_command("--floors 12 {caught} --rivet 5454").stdout == inquiry.about(job, 5454)
+  })
+}
+
+test "a later rivet does something else in a supposed job" with scenarios {
+  with_tool(() => {
+    expect run_command("--caught 5979 --rivet 11673") == printing("""
+      No. 11,673 was heated for the 10th floor at 11:39 a.m. on Wednesday 16
+      November 1927. Thrown to Doyle. Dropped.
+
+        | No. 11,673, 11:39 a.m. Thrown 48 ft to Doyle.
+        | Fell 120 ft in 2.77 s, wind W 5 mph. Arrived at 1,767°F, orange.
+        | At Hobb's lot. Nearest soul 20 ft.
+
+        The weeds in Hobb's lot were six feet high and as dry as a sermon. They went
+        up in four minutes, before a good house. Underneath were a bedstead, Hobb's
+        other boot, and some remarkably black soil.
+
+      To it we owe:
+
+        1. The burning of Hobb's weeds.
+        2. Miss Roy's garden, from 1.
+        3. The tulips, from 2.
+      """)
+  })
+}
+
+test "a named rivet that wouldn't have fallen keeps its fate" with scenarios {
+  with_tool(() => {
+    expect run_command("--caught 172 --rivet 172") == printing("""
+      No. 172 was heated for the 1st floor at 1:08 p.m. on Monday 3 October 1927.
+      Thrown to Doyle. Rejected, found loose and cut out.
+      """)
+  })
+}
+
+test "only a rivet that was heated can be supposed caught" with scenarios {
+  with_tool(() => {
+    number = each(58_417, 0, -1, Int.min_value(), Int.max_value())
+    refused = run_command("--caught 5979 --caught {number} --out book.txt --plate a.svg")
+    expect refused.exit_code == 2 and refused.stdout == ""
+    expect refused.stderr.contains("--caught must be 1 to 58416 ")
+    expect read_file("book.txt") is none and read_file("a.svg") is none
+    expect run_command("--caught 1 --caught 58416 --rivet 1").exit_code == 0
   })
 }

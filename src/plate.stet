@@ -43,10 +43,17 @@ pub fn draw(site: Site) -> Text uses nothing {
 
 fn caption(site: Site, top: Int) -> Html {
   total = site.ledger.total()
+  supposition: Html = match prose.supposition(site.plan.caught) {
+    some(words) => """
+      <text class="caption" y="{top + 63}">{words}.</text>
+      """
+    none => ""
+  }
+
   """
     <text class="title" y="{top + 30}">EVERY RIVET ACCOUNTED FOR</text>
     <text class="caption" y="{top + 43}">The Consolidated Button Building, Marl Street. Job {site.plan.seed}. A. Tidd del.</text>
-    <text class="caption" y="{top + 53}">{total.heated.with_commas()} heated, {total.driven.with_commas()} driven, {total.rejected.with_commas()} rejected, and these {total.dropped}.</text>
+    <text class="caption" y="{top + 53}">{total.heated.with_commas()} heated, {total.driven.with_commas()} driven, {total.rejected.with_commas()} rejected, and these {total.dropped}.</text>{supposition}
     """
 }
 

@@ -50,3 +50,10 @@ test "the plate's totals, winner and street are the book's" {
     expect premises.ends_with(sign.replace("&#39;", "'"))
   }
 }
+
+test "the caption says so if the job is a supposition, and only then" {
+  plan = Plan { seed: 208, floors: 10 }
+  expect not draw(raise(plan)).contains("supposition")
+  expect draw(raise(plan.catching(5979)))
+    .contains(">On the supposition that No. 5,979 was caught.<")
+}

@@ -43,6 +43,17 @@ pub fn listed(items: [Text]) -> Text {
 
 pub fn rivet(number: Int) -> Text { "No. {number.with_commas()}" }
 
+// What a title has to own up to, if any rivets are supposed caught.
+pub fn supposition(caught: Set<Int>) -> Text? {
+  subject = match caught.keys()[..] {
+    [] => return none
+    [number] => "{rivet(number)} was"
+    else => "{in_words(caught.size)} rivets were"
+  }
+
+  "On the supposition that {subject} caught"
+}
+
 pub fn day_and_month(day: Int) -> Text {
   date = almanac.date(day)
   "{date.day} {time.month_names[date.month - 1]}"
