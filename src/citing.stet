@@ -48,15 +48,16 @@ fn rivets_to_charge(history: History, id: EntryId) -> List<EntryId> {
 }
 
 // The sentence that charges an entry to the rivets behind it, unless the page already makes it
-// plain.
-pub fn charge(history: History, id: EntryId, account: Str) -> Text? {
+// plain. It doesn't if the note of a catch comes between, which would seem to be the cause.
+pub fn charge(history: History, id: EntryId, account: Str, is_under_note: Bool) -> Text? {
+  is_plain = is_sequel(history, id) and not is_under_note
   var sources = rivets_to_charge(history, id)
-  if is_sequel(history, id) { _ = sources.remove(0) }
+  if is_plain { _ = sources.remove(0) }
   sources.retain(source => not account.contains(citation(history.rivet_behind(source).drop, id)))
   if sources.is_empty() { return none }
 
   rivets = prose.listed(sources.map(source => citation(history.rivet_behind(source).drop, id)))
-  is_shared = is_sequel(history, id) or account.contains("No. ")
+  is_shared = is_plain or account.contains("No. ")
   openings: [Str; 3] = if is_shared {
     ["Charged in part to", "Some of this is owing to", "See also"]
   } else {

@@ -1,5 +1,6 @@
 import ./reading { Book, each_plan, figures, read_book }
 import ./reckoning
+import ./site
 
 // The numbers of the rivets that a passage names, in order.
 fn named(text: Str) -> List<Int> {
@@ -20,7 +21,9 @@ test "an entry names the rivet behind each of its causes, once, and no other riv
     var owed = Set.of(entry.causes.map(cause => first_cause(book, cause)))
 
     // What follows straight on from the passage above needn't name its rivet again.
-    is_plain = entry.causes[0] == id - 1 and book.passages[id - 1].date == book.passages[id].date
+    is_plain = entry.causes[0] == id - 1
+      and book.passages[id - 1].date == book.passages[id].date
+      and not book.notes.any(note => note.entries_above == id)
     if is_plain { _ = owed.swap_remove(first_cause(book, id)) }
     expect cited.sorted() == owed.keys().sorted()
   }
@@ -49,4 +52,11 @@ test "the whole blame is given only when the page points to no other rivet" {
       expect entry.causes.all(cause => named(charged).has(first_cause(book, cause)))
     }
   }
+}
+
+test "an evening's tale names its rivet if the note of a catch comes between them" {
+  book = read_book(site.Plan { seed: 8, floors: 10, caught: Set.of([5774]) })
+  spot = book.history.find(:lucky_spot) else panic("she chalks the ring")
+  expect book.history.find(:stove_lit) == spot - 1 and book.notes[0].entries_above == spot
+  expect named(book.passages[spot].text) == [5485]
 }

@@ -66,13 +66,26 @@ fn forge_note(floor: Floor) -> Text {
 
 fn write_day(edit page: Page, site: Site, day: Size) {
   entries = site.neighborhood.history.entries
-  first = entries.find_where(entry => entry.day == day) else return
+  first = entries.partition_point(entry => entry.day < day)
+  end = entries.partition_point(entry => entry.day <= day)
+  catches = site.catches.filter(saved => site.ledger.rivets[saved.number - 1].day == day)
+  if first == end and catches.is_empty() { return }
 
   weather = almanac.weather(site.plan.seed, day)
   page.lines(["{prose.full_date(day)}. {prose.capitalized(weather.sky.name)}, {weather.air}°F."])
-  for id in first..entries.size {
-    if entries[id].day == day { write_entry(edit page, site, id) }
+  for id in first..=end {
+    for saved in catches {
+      if saved.next_entry == id { page.paragraph(catch_note(site, saved.number), indent: 2) }
+    }
+
+    if id < end { write_entry(edit page, site, id) }
   }
+}
+
+fn catch_note(site: Site, number: Int) -> Text {
+  rivet = site.ledger.rivets[number - 1]
+  catcher = rivet.catcher else panic("a rivet that would have fallen was thrown")
+  "{prose.rivet(number)}, {prose.clock(rivet.minute)} Caught after all, by {catcher.title}."
 }
 
 pub fn write_entry(edit page: Page, site: Site, id: EntryId) {
@@ -98,7 +111,9 @@ pub fn write_entry(edit page: Page, site: Site, id: EntryId) {
     ""
   }
 
-  page.paragraph("{hour}{account} {citing.charge(history, id, account) else ""}", indent: 2)
+  is_under_note = site.catches.any(saved => saved.next_entry == id)
+  charge = citing.charge(history, id, account, is_under_note)
+  page.paragraph("{hour}{account} {charge else ""}", indent: 2)
 }
 
 fn record(street: Street, landing: Landing) -> List<Text> {

@@ -1,5 +1,5 @@
 // These tests read the printed book as a suspicious auditor would, and believe only its figures.
-import ./reading { each_plan, figures, read_book }
+import ./reading { Book, each_plan, figures, read_book }
 import ./site { Plan }
 
 fn book(seed: Int, floors: site.Floors = 48) -> Text { write(site.raise(Plan { seed, floors })) }
@@ -218,4 +218,47 @@ test "the title says so if the job is a supposition, even if no catch is real" {
     "Job 208, of 10 floors On the supposition that No. 1 was caught",
     "Job 208, of 10 floors On the supposition that two rivets were caught",
   ]
+}
+
+// Some of a job's drops and some of its other rivets, as these numbers happen to choose them.
+fn supposing(real: Site, picks: [u8]) -> Plan {
+  drops = real.neighborhood.history.drops()
+  numbers = picks.map(pick => drops.get(pick % 32)?.number else (40 * Int(pick) + 1))
+  Plan { ..real.plan, caught: Set.of(numbers) }
+}
+
+// All that stands between the title and the first of these words.
+fn Book.up_to(self, words: Str) -> Text { reading.between(@text, "\n\n", words) }
+
+test "up to the first real catch, the book is the true one" (seed: Int, picks: List<u8>) {
+  real = read_book(Plan { seed, floors: 12 })
+  supposed = read_book(supposing(real.site, picks))
+  named = supposed.site.plan.caught
+  match reading.records(real.text).first_where(record => named.has(record.number)) {
+    some(first) => {
+      opening = "No. {first.number.with_commas()}, {first.clock} "
+      expect supposed.up_to("\n  {opening}Caught after all") == real.up_to("\n  | {opening}")
+    }
+    none => expect supposed.up_to("\nCLOSING AUDIT") == real.up_to("\nCLOSING AUDIT")
+  }
+}
+
+test "each real catch is noted just where its fall would have been" (seed: Int, picks: [u8; 4]) {
+  real = site.raise(Plan { seed, floors: 12 })
+  supposed = read_book(supposing(real, picks))
+  var earlier = real.plan, expected = List<reading.Note>()
+  for number in supposed.site.plan.caught.keys().sorted() {
+    had_it_fallen = read_book(earlier)
+    for id, entry in had_it_fallen.history.entries {
+      if entry.event is not :landed(_) or had_it_fallen.record(id).number != number { continue }
+      record = had_it_fallen.record(id)
+      text = "No. {number.with_commas()}, {record.clock} Caught after all, by {record.catcher}."
+      passage = reading.Passage { ..had_it_fallen.passages[id], text }
+      expected.push(reading.Note { passage, entries_above: id })
+    }
+
+    earlier = earlier.catching(number)
+  }
+
+  expect supposed.notes == expected
 }

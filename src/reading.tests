@@ -90,32 +90,51 @@ pub fn records(text: Str) -> List<Record> {
   passages(text).filter(passage => passage.text.starts_with("|")).map(passage => passage.record())
 }
 
+// The note of a rivet that was caught after all, and how many entries stand above it.
+pub data Note { passage: Passage, entries_above: Size }
+
+fn Passage.is_note(self) -> Bool { @text.starts_with("No. ") and @text.contains("after all") }
+
 pub data Book {
   site: Site,
   history: History,
   text: Text,
   passages: List<Passage>,      // one for each entry of the history
   remarks: Map<EntryId, Text>,  // under the records of the rivets that nothing came of
+  notes: List<Note>,
 }
 
-// Panics unless the book has a passage for each entry of the history, and no others.
+// Panics unless the book has a passage for each entry of the history, and no others but notes.
 pub fn read_book(plan: Plan) -> Book {
   finished = site.raise(plan)
   history = finished.neighborhood.history
   text = daybook.write(finished)
   var unread = passages(text).reversed(), found = List<Passage>(), remarks = Map<EntryId, Text>()
+  var notes = take_notes(edit unread, 0)
   for id, entry in history.entries {
     found.push(unread.pop() else panic("every entry is in the book"))
     if entry.event is :landed(_) and not history.entries.any(later => later.causes.has(id)) {
       remarks[id] = unread.pop()?.text else panic("an idle rivet has a remark")
     }
+
+    notes.append(take_notes(edit unread, id + 1))
   }
 
   if not unread.is_empty() { panic("the book tells of nothing else") }
-  Book { site: finished, history, text, passages: found, remarks }
+  Book { site: finished, history, text, passages: found, remarks, notes }
 }
 
-// The default job, the shortest and tallest towers, and some between.
+fn take_notes(edit unread: List<Passage>, entries_above: Size) -> List<Note> {
+  var notes = List<Note>()
+  while unread.last() is some(passage) and passage.is_note() {
+    notes.push(Note { passage, entries_above })
+    _ = unread.pop()
+  }
+
+  notes
+}
+
+// The default job, the shortest and tallest towers, some between, and two suppositions.
 pub const plans: List<Plan> = [
   Plan { seed: 208, floors: 48 },
   Plan { seed: 1, floors: 102 },
@@ -124,6 +143,8 @@ pub const plans: List<Plan> = [
   Plan { seed: 4, floors: 60 },
   Plan { seed: 5, floors: 24 },
   Plan { seed: -6, floors: 48 },
+  Plan { seed: 208, floors: 48, caught: Set.of([5979]) },
+  Plan { seed: 208, floors: 18, caught: Set.of([172, 5454, 6000, 11_673, 12_968]) },
 ]
 
 pub fn each_plan() -> Plan { plans[each(0..plans.size)] }
