@@ -14,6 +14,9 @@ pub fn date(day: Int) -> time.Date {
     else panic("no tower takes thousands of years")
 }
 
+// In calendar days, so the Sundays count.
+pub fn days_between(from: Int, to: Int) -> Int { date(to).day_number() - date(from).day_number() }
+
 pub fn weekday(day: Int) -> Str { weekdays[day % days_per_week] }
 
 pub fn first_day(floor: Floor) -> Size { (floor - 1) * days_per_floor }

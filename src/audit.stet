@@ -1,15 +1,15 @@
 // The closing audit, which ends by naming the rivet that mattered most.
-import ./cast { Vendor }
 import ./citing
+import ./difference
 import ./fall
-import ./history { EntryId, History }
+import ./history { EntryId, History, Told }
 import ./ledger { Catcher, Flaw }
 import ./prose { Page }
 import ./reckoning
 import ./site { Site, raise }
 import ./street { Street }
 import ./survey
-import ./tale { Turn }
+import ./tale
 import ./theories
 
 const runners_up = 4
@@ -28,6 +28,11 @@ pub fn write(edit page: Page, site: Site) {
 
   page.heading("The street", "-")
   survey.write_closing(edit page, Street.new(site.plan.seed), site.neighborhood.street, history)
+
+  if not site.plan.caught.is_empty() {
+    page.heading(difference.title, "-")
+    difference.write(edit page, site)
+  }
 
   page.heading("The rivet that mattered most", "-")
   write_verdict(edit page, site)
@@ -142,15 +147,13 @@ pub fn descent(history: History, root: EntryId) -> List<Text> {
   if lines.is_empty() { ["  Nothing, but it was the first to do it."] } else { lines }
 }
 
-// Runs the whole job again with this rivet caught, and compares the two streets.
+// Runs the whole job again with this rivet caught too, and compares the two streets.
 fn had_it_been_caught(site: Site, root: EntryId) -> Text {
   real = site.neighborhood.history
   other = raise(site.plan.catching(real.rivet_behind(root).drop.number)).neighborhood
-  lost = only_in(real, other.history)
-  gained = only_in(other.history, real)
-  displaced = Vendor.all.count(vendor => {
-    other.street.pitch(vendor) != site.neighborhood.street.pitch(vendor)
-  })
+  lost = difference.only_in(real, other.history)
+  gained = difference.only_in(other.history, real)
+  displaced = difference.displaced(site.neighborhood.street, other.street).size
 
   var sentences: List<Text> = [
     "As a check, I have worked the whole job over again on the supposition that it was caught.",
@@ -186,13 +189,6 @@ fn had_it_been_caught(site: Site, root: EntryId) -> Text {
   sentences.join(" ")
 }
 
-// The tales that happen in one history and not in the other, in order.
-fn only_in(one: History, other: History) -> List<Turn> {
-  one.entries.filter_map(entry => {
-    if entry.event is :turned(turn) and not other.has(turn) { turn } else { none }
-  })
-}
-
 // Counts the moves that follow from a rivet, to a pitch that the vendor never moves to without it.
 fn unmade_moves(real: History, root: EntryId, other: History) -> Size {
   var unmade = 0
@@ -218,10 +214,10 @@ fn strikes_differ(one: History, other: History) -> Bool {
   })
 }
 
-fn sample(turns: [Turn]) -> Text {
-  var titles: List<Text> = turns.first_items(4).map(turn => tale.of(turn).title)
-  if turns.size > titles.size {
-    titles.push(prose.counted(turns.size - titles.size, "thing more", "things more"))
+fn sample(tales: [Told]) -> Text {
+  var titles: List<Text> = tales.first_items(4).map(told => tale.of(told.turn).title)
+  if tales.size > titles.size {
+    titles.push(prose.counted(tales.size - titles.size, "thing more", "things more"))
   }
 
   prose.listed(titles)

@@ -1,4 +1,5 @@
 // These tests work out each statement of the closing audit afresh, from the ledger and the history.
+import ./cast { Vendor }
 import ./plate
 import ./reading { Book, between, each_plan, figures, flowed, read_book }
 import ./site { Plan }

@@ -220,19 +220,12 @@ test "the title says so if the job is a supposition, even if no catch is real" {
   ]
 }
 
-// Some of a job's drops and some of its other rivets, as these numbers happen to choose them.
-fn supposing(real: Site, picks: [u8]) -> Plan {
-  drops = real.neighborhood.history.drops()
-  numbers = picks.map(pick => drops.get(pick % 32)?.number else (40 * Int(pick) + 1))
-  Plan { ..real.plan, caught: Set.of(numbers) }
-}
-
 // All that stands between the title and the first of these words.
 fn Book.up_to(self, words: Str) -> Text { reading.between(@text, "\n\n", words) }
 
 test "up to the first real catch, the book is the true one" (seed: Int, picks: List<u8>) {
   real = read_book(Plan { seed, floors: 12 })
-  supposed = read_book(supposing(real.site, picks))
+  supposed = read_book(reading.supposing(real.site, picks))
   named = supposed.site.plan.caught
   match reading.records(real.text).first_where(record => named.has(record.number)) {
     some(first) => {
@@ -245,7 +238,7 @@ test "up to the first real catch, the book is the true one" (seed: Int, picks: L
 
 test "each real catch is noted just where its fall would have been" (seed: Int, picks: [u8; 4]) {
   real = site.raise(Plan { seed, floors: 12 })
-  supposed = read_book(supposing(real, picks))
+  supposed = read_book(reading.supposing(real, picks))
   var earlier = real.plan, expected = List<reading.Note>()
   for number in supposed.site.plan.caught.keys().sorted() {
     had_it_fallen = read_book(earlier)

@@ -113,6 +113,15 @@ pub fn History.find(self, turn: Turn) -> EntryId? {
   id
 }
 
+// A tale, and the day that it happened.
+pub data Told { turn: Turn, day: Size }
+
+pub fn History.tales(self) -> List<Told> {
+  @entries.filter_map(entry => {
+    if entry.event is :turned(turn) { Told { turn, day: entry.day } } else { none }
+  })
+}
+
 pub fn History.has(self, turn: Turn) -> Bool { @find(turn) is not none }
 
 // The entry in which somebody took these premises.

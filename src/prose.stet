@@ -59,9 +59,9 @@ pub fn day_and_month(day: Int) -> Text {
   "{date.day} {time.month_names[date.month - 1]}"
 }
 
-pub fn full_date(day: Int) -> Text {
-  "{almanac.weekday(day)} {day_and_month(day)} {almanac.date(day).year}"
-}
+pub fn short_date(day: Int) -> Text { "{day_and_month(day)} {almanac.date(day).year}" }
+
+pub fn full_date(day: Int) -> Text { "{almanac.weekday(day)} {short_date(day)}" }
 
 pub fn clock(minute: Size) -> Text {
   hour = minute / 60
@@ -77,13 +77,16 @@ pub type Page { blocks: List<Text> }
 
 pub fn Page.new() -> Page { Page { blocks: [] } }
 
+// A page that begins with a heading, which needs no space above it.
+pub fn Page.headed(title: Str, rule: Str) -> Page { Page { blocks: [ruled(title, rule)] } }
+
 pub fn Page.text(self) -> Text { @blocks.join("\n\n") + "\n" }
 
 pub fn Page.lines(edit self, lines: [Text]) { @blocks.push(lines.join("\n")) }
 
-pub fn Page.heading(edit self, title: Str, rule: Str) {
-  @lines(["", title.upper_ascii(), rule.repeat(page_width)])
-}
+pub fn Page.heading(edit self, title: Str, rule: Str) { @lines(["", ruled(title, rule)]) }
+
+fn ruled(title: Str, rule: Str) -> Text { "{title.upper_ascii()}\n{rule.repeat(page_width)}" }
 
 pub fn Page.centered(edit self, lines: [Text]) {
   @lines(lines.map(line => " ".repeat(max(page_width - line.char_count(), 0) / 2) + line))

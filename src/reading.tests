@@ -149,6 +149,13 @@ pub const plans: List<Plan> = [
 
 pub fn each_plan() -> Plan { plans[each(0..plans.size)] }
 
+// Some of a job's drops and some of its other rivets, as these numbers happen to choose them.
+pub fn supposing(real: Site, picks: [u8]) -> Plan {
+  drops = real.neighborhood.history.drops()
+  numbers = picks.map(pick => drops.get(pick % 32)?.number else (40 * Int(pick) + 1))
+  Plan { ..real.plan, caught: Set.of(numbers) }
+}
+
 pub fn Book.record(self, landing: EntryId) -> Record { @passages[landing].record() }
 
 // The rows of the opening survey, from west to east, as premises, keeper and vendor.

@@ -47,7 +47,7 @@ fn vendor_line(found: Street, left: Street, history: History, vendor: Vendor) ->
   "{was} Left: {trade else "the same"}, {station(left, vendor)}{after}."
 }
 
-fn station(street: Street, vendor: Vendor) -> Text {
+pub fn station(street: Street, vendor: Vendor) -> Text {
   if street.tenancy(vendor) is some(premises) { return "at {premises.title}" }
   lot = street.pitch(vendor) else return "with no pitch"
   "by {street.fronts[lot].title}"
