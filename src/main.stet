@@ -2,6 +2,7 @@
 import cli
 import io
 import ./daybook
+import ./difference
 import ./inquiry
 import ./plate
 import ./site
@@ -12,9 +13,12 @@ data Options {
   floors: site.Floors = 48,  // the tower's height
   caught: List<Int>,  // suppose that this rivet was caught, and tell of that job instead
   rivet: Int?,  // account for this one rivet instead of writing the daybook
+  difference: Bool,  // print only how the supposed job differs from the true one
   out: cli.File?,  // save the text to this file instead of printing it
   plate: cli.File?,  // also save a drawing of the tower and every fall to this file, as SVG
 }
+  where not difference or not caught.is_empty(), "--difference needs --caught",
+    not (difference and rivet is not none), "give only one of --difference and --rivet"
 
 Options is cli.Cli { out as "-o --out" }
 
@@ -27,6 +31,7 @@ fn main() -> u8 {
   }
 
   text = match options.rivet {
+    none if options.difference => difference.report(finished)
     none => daybook.write(finished)
     some(number) =>
       inquiry.about(finished, number) else return cli.report(never_heated("--rivet", finished))

@@ -127,3 +127,123 @@ test "only a rivet that was heated can be supposed caught" with scenarios {
     expect run_command("--caught 1 --caught 58416 --rivet 1").exit_code == 0
   })
 }
+
+test "the difference has what's lost, gained, shifted and left elsewhere" with scenarios {
+  with_tool(() => {
+    expect run_command("--caught 5979 --difference") == printing("""
+      THE DIFFERENCE
+      ------------------------------------------------------------------------------
+
+        No. 5,979: caught after all.
+
+      Rivets dropped: 107, not 108.
+
+      We go without:
+
+        The pond in Hobb's lot, 25 October 1927.
+        The skating rink, 28 November 1927.
+        Mr. Janko's skating, 2 December 1927.
+        Mr. Janko's sharpening Miss Roy's shears, 23 December 1927.
+        Mr. Janko's proposal, 16 January 1928.
+        The proving of the tin umbrella, 21 January 1928.
+        The custom of meeting under the clock, 26 March 1928.
+        The run on the savings bank, 29 March 1928.
+        The ducks, 2 April 1928.
+        The serenading of the couples, 5 April 1928.
+        Mr. Whitlock's buying a rose, 9 April 1928.
+        The flowers for Mr. Whitlock, 13 April 1928.
+        The filling of the chapel, 17 April 1928.
+
+      We gain:
+
+        The burning of Hobb's weeds, 16 November 1927.
+        Miss Roy's garden, 25 November 1927.
+        The tulips, 2 April 1928.
+
+      Sooner or later:
+
+        The duets for cornet and saw, 80 days sooner.
+        The war of the stove and the ice wagon, 55 days later.
+        The correction of the newspapers, 27 days later.
+        The invention of chestnut ice cream, 55 days later.
+        The founding of the Daily Drop, 27 days later.
+        The coming of the sightseers, 27 days later.
+        Madame Orsolya's meeting the bus, 26 days later.
+        The hole in Mr. Zeller's best umbrella, 94 days later.
+        Madame Orsolya's run of accuracy, 60 days later.
+        The tin umbrella, 94 days later.
+        The fashion for tin umbrellas, 94 days later.
+        Senator's waltz, 45 days later.
+
+      Left elsewhere:
+
+        Miss Roy, at Hobb's lot, not by the savings bank.
+        Madame Orsolya, by the music rooms, not by the old saddlery.
+        Mr. Lindqvist, by the old saddlery, not by the music rooms.
+      """)
+  })
+}
+
+test "the difference names each rivet once, by number, and leaves out an empty list"
+    with scenarios {
+  with_tool(() => {
+    expect run_command(
+      "--floors 12 --caught 12968 --caught 5454 --caught 11673 --caught 5454 --difference"
+    )
+      == printing("""
+        THE DIFFERENCE
+        ------------------------------------------------------------------------------
+
+          No. 5,454: caught after all.
+          No. 11,673: would not have fallen anyway.
+          No. 12,968: caught after all.
+
+        Rivets dropped: 33, not 35.
+
+        Sooner or later:
+
+          A second rivet on the lucky spot, 22 days later.
+
+        Left elsewhere:
+
+          Mr. Dooley, by the laundry, not by the barber's.
+        """)
+  })
+}
+
+test "a catch may come to much the same thing" with scenarios {
+  with_tool(() => {
+    expect run_command("--floors 10 --caught 6000 --difference") == printing("""
+      THE DIFFERENCE
+      ------------------------------------------------------------------------------
+
+        No. 6,000: caught after all.
+
+      Rivets dropped: 22, not 23.
+
+      It comes to much the same thing.
+      """)
+  })
+}
+
+test "options that don't go together are refused, and no file is written" with scenarios {
+  with_tool(() => {
+    (options, complaint) = each(
+      ("--difference", "needs --caught"),
+      ("--caught 6000 --difference --rivet 1", "only one of"),
+    )
+    refused = run_command("--floors 10 {options} --out book.txt --plate a.svg")
+    expect refused.exit_code == 2 and refused.stdout == "" and refused.stderr.contains(complaint)
+    expect read_file("book.txt") is none and read_file("a.svg") is none
+  })
+}
+
+test "any text can be saved, beside the plate of the supposed job" with scenarios {
+  with_tool(() => {
+    options = "--floors 10 --caught 4078 {each("--difference", "--rivet 4078")}"
+    expect run_command("{options} --out text --plate a.svg") == CommandResult {}
+    expect read_file("text") == run_command(options).stdout
+    job = site.raise(site.Plan { seed: 208, floors: 10, caught: Set.of([4078]) })
+    expect read_file("a.svg") == plate.draw(job)
+  })
+}
