@@ -6,6 +6,7 @@ import ./difference
 import ./inquiry
 import ./plate
 import ./site
+import ./weighing
 
 // Raises a skyscraper, and writes the daybook of the clerk who follows each dropped rivet down.
 data Options {
@@ -14,11 +15,13 @@ data Options {
   caught: List<Int>,  // suppose that this rivet was caught, and tell of that job instead
   rivet: Int?,  // account for this one rivet instead of writing the daybook
   difference: Bool,  // print only how the supposed job differs from the true one
+  weigh: Bool,  // print only the dropped rivets whose catching would lose the most
   out: cli.File?,  // save the text to this file instead of printing it
   plate: cli.File?,  // also save a drawing of the tower and every fall to this file, as SVG
 }
   where not difference or not caught.is_empty(), "--difference needs --caught",
-    not (difference and rivet is not none), "give only one of --difference and --rivet"
+    [difference, weigh, rivet is not none].count(is_given => is_given) <= 1,
+    "give only one of --difference, --weigh and --rivet"
 
 Options is cli.Cli { out as "-o --out" }
 
@@ -32,6 +35,7 @@ fn main() -> u8 {
 
   text = match options.rivet {
     none if options.difference => difference.report(finished)
+    none if options.weigh => weighing.report(finished)
     none => daybook.write(finished)
     some(number) =>
       inquiry.about(finished, number) else return cli.report(never_heated("--rivet", finished))

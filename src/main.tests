@@ -231,6 +231,9 @@ test "options that don't go together are refused, and no file is written" with s
     (options, complaint) = each(
       ("--difference", "needs --caught"),
       ("--caught 6000 --difference --rivet 1", "only one of"),
+      ("--caught 6000 --difference --weigh", "only one of"),
+      ("--weigh --rivet 1", "only one of"),
+      ("--caught 6000 --difference --weigh --rivet 1", "only one of"),
     )
     refused = run_command("--floors 10 {options} --out book.txt --plate a.svg")
     expect refused.exit_code == 2 and refused.stdout == "" and refused.stderr.contains(complaint)
@@ -240,10 +243,25 @@ test "options that don't go together are refused, and no file is written" with s
 
 test "any text can be saved, beside the plate of the supposed job" with scenarios {
   with_tool(() => {
-    options = "--floors 10 --caught 4078 {each("--difference", "--rivet 4078")}"
+    options = "--floors 10 --caught 4078 {each("--difference", "--weigh", "--rivet 4078")}"
     expect run_command("{options} --out text --plate a.svg") == CommandResult {}
     expect read_file("text") == run_command(options).stdout
     job = site.raise(site.Plan { seed: 208, floors: 10, caught: Set.of([4078]) })
     expect read_file("a.svg") == plate.draw(job)
+  })
+}
+
+test "the supposed job's drops are weighed against the supposed job" with scenarios {
+  with_tool(() => {
+    expect run_command("--floors 10 --caught 4078 --weigh") == printing("""
+      THE RIVETS LEAST TO BE SPARED
+      ------------------------------------------------------------------------------
+
+        No. 5,454: 2 things lost.
+        No. 6,157: 2 things lost.
+        No. 6,544: 2 things lost.
+        No. 6,922: 2 things lost.
+        No. 5,979: 1 thing lost.
+      """)
   })
 }

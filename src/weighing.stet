@@ -1,0 +1,39 @@
+// Tells the reader which rivets to try, by running the job again without each one that fell.
+import ./difference
+import ./prose { Page }
+import ./site { Site, raise }
+
+const most_listed = 5
+
+// How many of a job's tales would never happen, were this rivet caught too.
+fn loss(site: Site, number: Int) -> Size {
+  other = raise(site.plan.catching(number))
+  difference.only_in(site.neighborhood.history, other.neighborhood.history).size
+}
+
+data Weight { number: Int, lost: Size }
+
+// The largest losses, the earlier rivet first on a tie, and none of zero.
+fn heaviest(weights: [Weight]) -> List<Weight> {
+  var ranked =
+    weights.filter(weight => weight.lost > 0).sorted_by(weight => (-weight.lost, weight.number))
+  ranked.truncate(most_listed)
+  ranked
+}
+
+pub fn report(site: Site) -> Text uses nothing {
+  drops = site.neighborhood.history.drops()
+  listed =
+    heaviest(drops.map(drop => Weight { number: drop.number, lost: loss(site, drop.number) }))
+
+  var page = Page.headed("The rivets least to be spared", "-")
+  if listed.is_empty() {
+    page.paragraph("Any of them could have been spared.")
+  } else {
+    page.lines(listed.map(weight => {
+      "  {prose.rivet(weight.number)}: {weight.lost.with_noun("thing", "things")} lost."
+    }))
+  }
+
+  page.text()
+}
