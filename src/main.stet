@@ -1,5 +1,6 @@
 // The command: raises a tower, and prints or saves the clerk's daybook.
 import cli
+import file_details
 import io
 import ./daybook
 import ./difference
@@ -57,15 +58,15 @@ fn never_heated(option: Literal, finished: site.Site) -> cli.Error {
 
 fn deliver(options: Options, finished: site.Site, text: Str) {
   if options.plate is some(file) {
-    if is_text_file(file.path(), options.out) {
-      fail cli.invalid("rivets", "the text and the plate would go to the same file")
-    }
+    clash = cli.invalid("rivets", "the text and the plate would go to the same file")
+    if is_text_file(file.path(), options.out) { fail clash }
 
     io.save_or_print(file.path(), add => add(plate.draw(finished)))
 
-    // Two names for a new file can only be compared once it exists.
+    // Two names for a new file can only be compared once it exists, so it has to be taken back.
     if is_text_file(file.path(), options.out) {
-      fail cli.invalid("rivets", "--out and --plate are the same file, which now holds the plate")
+      io.remove(file_details.resolve_link(file.path()))
+      fail clash
     }
   }
 

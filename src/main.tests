@@ -42,7 +42,7 @@ test "the plate is saved beside the text, and never overwritten by it" with scen
     expect run_command("--floors 10 --plate a.svg") == run_command("--floors 10")
     expect (read_file("a.svg") else "").starts_with("<svg ")
     expect run_command("--floors 10 --plate b.svg --out b.svg").exit_code == 2
-    expect read_file("b.svg") == read_file("a.svg")
+    expect read_file("b.svg") is none
   })
 }
 

@@ -29,6 +29,18 @@ for text in '--out one' '--out ./one' '--out link' '>> one' '>> link' '--out /de
   cmp two plate
 done
 
+# A new file that's named for both is refused too. It isn't left behind, and a link to it stays.
+rm one
+for text in one ./one link; do
+  for plate in one ./one link; do
+    status=0
+    "$PROGRAM" --floors 10 --plate "$plate" --out "$text" || status=$?
+    test "$status" = 2
+    test ! -e one
+    test -L link
+  done
+done
+
 # Nothing can be lost here.
 "$PROGRAM" --floors 10 --plate /dev/null > /dev/null
 "$PROGRAM" --floors 10 --plate /dev/stdout --out one | cmp - plate
