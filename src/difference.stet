@@ -14,6 +14,16 @@ pub const title = "The difference"
 
 // The tales that happen in one history and not in the other, in order.
 pub fn only_in(one: History, other: History) -> List<Told> {
+  claim every told in result {
+    one.tells(told.turn, told.day) and not other.ever_tells(told.turn)
+  }
+
+  claim every entry in one.entries {
+    if entry.event is :turned(turn) and not other.ever_tells(turn) {
+      result.has(Told { turn, day: entry.day })
+    }
+  }
+
   one.tales().filter(told => not other.has(told.turn))
 }
 
@@ -22,6 +32,10 @@ data Shift { turn: Turn, days: Int }
 
 // The tales that move by a week or more, in the supposed job's order.
 fn shifts(real: History, supposed: History) -> List<Shift> {
+  claim every shift in result {
+    real.ever_tells(shift.turn) and supposed.ever_tells(shift.turn) and shift.days.abs() >= 7
+  }
+
   supposed.tales().filter_map(told => {
     days = almanac.days_between(real.entries[try real.find(told.turn)].day, told.day)
     if days.abs() >= least_shift { Shift { turn: told.turn, days } } else { none }
@@ -30,6 +44,11 @@ fn shifts(real: History, supposed: History) -> List<Shift> {
 
 // The vendors who have another pitch or other premises, in the survey's order.
 pub fn displaced(one: Street, other: Street) -> List<Vendor> {
+  claim every vendor: Vendor {
+    (not result.has(vendor))
+      == (one.pitch(vendor) == other.pitch(vendor) and one.tenancy(vendor) == other.tenancy(vendor))
+  }
+
   Vendor.all.filter(vendor => {
     one.pitch(vendor) != other.pitch(vendor) or one.tenancy(vendor) != other.tenancy(vendor)
   })

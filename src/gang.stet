@@ -104,6 +104,7 @@ pub fn Shift.work(
   claim (result.drop is not none) == (result.rivet.fate is :dropped)
   claim if result.drop is some(drop) { drop.number == number and drop.agrees_with(result.rivet) }
   claim if is_sure_catch { result.drop is none }
+  claim if result.is_saved { is_sure_catch and result.rivet.catcher is not none }
 
   var rng = luck.of(seed, :rivet(number))
   floor = almanac.floor_on(@day)
@@ -146,6 +147,21 @@ pub fn Shift.work(
   }
 
   Outcome { rivet, drop }
+}
+
+// Supposing a rivet caught saves it just if it would have fallen. Then it's the same throw to the
+// same catcher, and otherwise it keeps its fate.
+// Nothing calls this. It's here for its claim.
+pub fn only_a_miss_is_saved(shift: Shift, seed: Int, number: Int, minute: Size) -> Bool {
+  claim result
+
+  real = shift.work(seed, number, minute)
+  supposed = shift.work(seed, number, minute, is_sure_catch: true)
+  would_fall = real.rivet.fate is :dropped
+  fate = if would_fall { supposed.rivet.fate } else { real.rivet.fate }
+  not real.is_saved
+    and supposed.is_saved == would_fall
+    and supposed.rivet == Rivet { ..real.rivet, fate }
 }
 
 pub fn flight_seconds(throw: Int) -> F64 { F64(throw) / 40.0 }

@@ -116,7 +116,23 @@ pub fn History.find(self, turn: Turn) -> EntryId? {
 // A tale, and the day that it happened.
 pub data Told { turn: Turn, day: Size }
 
+// Whether the history has this tale on this day.
+pub spec fn History.tells(self, turn: Turn, day: Size) -> Bool {
+  any entry in @entries {
+    entry.event is :turned(other) and other == turn and entry.day == day
+  }
+}
+
+pub spec fn History.ever_tells(self, turn: Turn) -> Bool {
+  any entry in @entries { entry.event is :turned(other) and other == turn }
+}
+
 pub fn History.tales(self) -> List<Told> {
+  claim every told in result { @tells(told.turn, told.day) }
+  claim every entry in @entries {
+    if entry.event is :turned(turn) { result.has(Told { turn, day: entry.day }) }
+  }
+
   @entries.filter_map(entry => {
     if entry.event is :turned(turn) { Told { turn, day: entry.day } } else { none }
   })

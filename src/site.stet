@@ -18,6 +18,11 @@ pub fn Plan.days(self) -> Size { @floors * almanac.days_per_floor }
 
 // The same job, with this rivet caught as well.
 pub fn Plan.catching(self, number: Int) -> Plan {
+  claim result.seed == @seed and result.floors == @floors
+  claim every other: Int {
+    result.caught.has(other) == (other == number or @caught.has(other))
+  }
+
   var plan = copy self
   plan.caught.add(number)
   plan
@@ -48,6 +53,13 @@ pub type Site {
   }
   // A rivet that's supposed caught never reaches the street.
   claim every record in @neighborhood.history.records() { not @plan.caught.has(record.drop.number) }
+  // Only a named rivet is caught after all, and the ledger has it thrown and not dropped.
+  claim every saved in @catches {
+    @plan.caught.has(saved.number)
+      and 1 <= saved.number <= @ledger.rivets.size
+      and @ledger.rivets[saved.number - 1].catcher is not none
+      and @ledger.rivets[saved.number - 1].fate is not :dropped
+  }
 
 // It may use no clock or other port, so the plan alone decides the job.
 pub fn raise(plan: Plan) -> Site uses nothing {

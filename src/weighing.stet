@@ -13,8 +13,22 @@ fn loss(site: Site, number: Int) -> Size {
 
 data Weight { number: Int, lost: Size }
 
+// Whether one rivet may be listed above another.
+spec fn may_precede(one: Weight, other: Weight) -> Bool {
+  one.lost > other.lost or (one.lost == other.lost and one.number <= other.number)
+}
+
 // The largest losses, the earlier rivet first on a tie, and none of zero.
 fn heaviest(weights: [Weight]) -> List<Weight> {
+  claim result.size == min(5, weights.count(weight => weight.lost > 0))
+  claim every weight in result { weights.has(weight) and weight.lost > 0 }
+  claim every at in 1..result.size { may_precede(result[at - 1], result[at]) }
+
+  // No rivet is passed over for one that would lose less, or for a later one that ties with it.
+  claim every weight in weights {
+    weight.lost == 0 or result.has(weight) or every listed in result { may_precede(listed, weight) }
+  }
+
   var ranked =
     weights.filter(weight => weight.lost > 0).sorted_by(weight => (-weight.lost, weight.number))
   ranked.truncate(most_listed)
