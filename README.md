@@ -24,14 +24,22 @@ Build it with `stet release -o out/rivets`. Then:
     out/rivets --seed 7 --floors 60               # another street, and a taller tower (10 to 102)
     out/rivets --out book.txt --plate plate.svg   # saves it, with a drawing of every fall and move
     out/rivets --rivet 5979                       # accounts for any one rivet, dropped or not
+    out/rivets --weigh                            # the five rivets whose catching would lose most tales
+    out/rivets --caught 5979                      # the daybook, supposing that rivet had been caught
+    out/rivets --caught 5979 --difference         # just how that job differs from the true one
 
-It exits with 2 for a bad option, or if the text and the plate would go to the same file, and with 1
-if it can't save a file.
+`--caught` may be repeated. The daybook, the plate, `--rivet` and `--weigh` then all tell of the
+supposed job, and its audit has the difference in it. `--weigh` runs the job again for each dropped
+rivet, which takes about three seconds at 102 floors. `--out` and `--plate` go with any of these.
+
+It exits with 2, and writes no file, for a bad option, a rivet that the job never heated,
+`--difference` without `--caught`, any two of `--difference`, `--weigh` and `--rivet`, or if the text
+and the plate would go to the same file. It exits with 1 if it can't save a file.
 
 ## What's proved
 
-The proofs are about the simulated job and its records. They stop short of the printed words and the
-plate, which are only tested.
+The proofs are about the simulated job and its records. They hold for a supposed job as for the true
+one. They stop short of the printed words and the plate, which are only tested.
 
 - **The books balance.** A tally counts each rivet once under its real fate, so heated equals driven
   plus rejected plus dropped. A floor's tally counts just that floor's rivets.
@@ -52,11 +60,19 @@ plate, which are only tested.
   causes is only tested.
 - **No rivet mattered more than the one that's chosen,** and no earlier one mattered as much. The
   standings list each rivet once, with its true count, the largest first and the earlier on a tie.
-  When the job is run again with a rivet caught, that rivet never reaches the street. Comparing the
-  two runs is only tested.
+- **A rivet that's supposed caught never reaches the street,** and only a named one is caught after
+  all. Taking one throw by itself, naming the rivet saves it just if it would have fallen. It then has
+  the same time and catcher, and otherwise it keeps its fate. That the whole job is the same up to
+  the first real catch is only tested.
+- **The tales lost and gained are all those that only one of the two jobs has,** with their days, and
+  no others. The vendors left elsewhere are just those whose pitch or premises differ. That the right
+  two jobs are compared is only tested, and so are the lists' order and which tales shift, by how much.
+- **`--weigh` picks the largest of its counts,** five if that many aren't zero, and none that is. The
+  largest comes first, and the earlier rivet on a tie. That each dropped rivet gets a count, and the
+  right one, is only tested.
 
-The compiler also keeps the clock, the disk and the machine's random numbers out of the job, the book
-and the plate.
+The compiler also keeps the clock, the disk and the machine's random numbers out of the job, the book,
+the plate, the difference and the weighing.
 
 ## What's checked at run time
 
@@ -65,14 +81,18 @@ the code's own assumptions failed, the program would stop before it printed anyt
 
 ## What's only tested
 
-Most of these run on the same seven jobs, of 10 to 102 floors. What a rivet strikes, the tales and
-their causes, and the audit's second run are also tried on drawn seeds, in short towers.
+Most of these run on the same nine jobs, of 10 to 102 floors, two of which are supposed. What a rivet
+strikes, the tales and their causes, the audit's second run and suppositions are also tried on drawn
+seeds, in short towers.
 
 - **The printed words.** Tests read the book back, and match a passage to each entry of the history.
   They check every figure and place in a record, every blank in a tale, which rivets an entry is
   charged to, every citation, each distance from an earlier mark, and each move.
 - **The audit.** Its totals, survey, standings and second run are worked out afresh, and so are the
   counts for the clerk's theories.
+- **Suppositions.** Up to the first real catch the book is the true one, word for word, and each
+  catch is noted just where its record would have stood. The difference is worked out afresh from the
+  two books, and each count of `--weigh` by catching that rivet.
 - **The street's rules.** A plain model replays each job. It has to agree on what each rivet struck,
   how near it came to anybody, which tale or move followed, and why. A meeting is only charged to
   moves if one of them found the two apart.
@@ -89,7 +109,8 @@ their causes, and the audit's second run are also tried on drawn seeds, in short
 
 In src/, site.stet runs the job, gang.stet and fall.stet get a rivet as far as the pavement, and
 neighborhood.stet decides what comes of it. The things that can happen are in tales/. daybook.stet
-and audit.stet write the book, and plate.stet draws the picture.
+and audit.stet write the book, and plate.stet draws the picture. difference.stet compares a supposed
+job with the true one, and weighing.stet is `--weigh`.
 
 Tests are beside the code. src/reading.tests reads a book back for the others, src/replay.tests has
 the model of the street, and injuries.tests, at the top, has the screen.
