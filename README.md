@@ -30,7 +30,7 @@ Build it with `stet release -o out/rivets`. Then:
 
 `--caught` may be repeated. The daybook, the plate, `--rivet` and `--weigh` then all tell of the
 supposed job, and its audit has the difference in it. `--weigh` runs the job again for each dropped
-rivet, which takes about three seconds at 102 floors. `--out` and `--plate` go with any of these.
+rivet, which takes a few seconds at 102 floors. `--out` and `--plate` go with any of these.
 
 It exits with 2, and writes no file, for a bad option, a rivet that the job never heated,
 `--difference` without `--caught`, any two of `--difference`, `--weigh` and `--rivet`, or if the text
@@ -67,9 +67,9 @@ one. They stop short of the printed words and the plate, which are only tested.
 - **The tales lost and gained are all those that only one of the two jobs has,** with their days, and
   no others. The vendors left elsewhere are just those whose pitch or premises differ. That the right
   two jobs are compared is only tested, and so are the lists' order and which tales shift, by how much.
-- **`--weigh` picks the largest of its counts,** five if that many aren't zero, and none that is. The
-  largest comes first, and the earlier rivet on a tie. That each dropped rivet gets a count, and the
-  right one, is only tested.
+- **`--weigh` picks the largest of its counts,** five if that many aren't zero, and none that is. No
+  count is picked twice. The largest comes first, and the earlier rivet on a tie. That each dropped
+  rivet gets one count, and the right one, is only tested.
 
 The compiler also keeps the clock, the disk and the machine's random numbers out of the job, the book,
 the plate, the difference and the weighing.

@@ -24,6 +24,11 @@ fn heaviest(weights: [Weight]) -> List<Weight> {
   claim every weight in result { weights.has(weight) and weight.lost > 0 }
   claim every at in 1..result.size { may_precede(result[at - 1], result[at]) }
 
+  // No rivet is listed twice to make up the five.
+  claim every weight in result {
+    result.count(other => other == weight) <= weights.count(other => other == weight)
+  }
+
   // No rivet is passed over for one that would lose less, or for a later one that ties with it.
   claim every weight in weights {
     weight.lost == 0 or result.has(weight) or every listed in result { may_precede(listed, weight) }
