@@ -1,7 +1,10 @@
 # Notes
 
 ## Open questions
-None.
+- What should `--near` show for a rivet that comes down less than four feet from the middle of a
+  keeper's house front? The ticket has him stand there, so in the default job No. 40,387 would be
+  0 ft from "myself". That breaks rule 5, and its record says "Nearest soul 4 ft." For now the rule
+  is kept: he steps clear at the whistle, as he does in the book, and the list shows 4 ft.
 
 ## Rules that must always hold
 1. The books balance: rivets heated equal rivets driven, rejected and dropped.
@@ -19,6 +22,9 @@ None.
 9. The difference lists all that differs, as described below, and nothing else. Each count of
    `--weigh` is what catching that rivet really loses.
 10. Every rule of the true book holds in a supposed one.
+11. No rivet that `--near` leaves off its list came nearer to that keeper, in whole feet, than one
+    that's on it.
+12. Asking `--near` changes nothing in the street, nor in any book or plate.
 
 ## Other rules
 - The tower has 48 floors unless asked otherwise, and may have from 10 to 102.
@@ -74,3 +80,12 @@ None.
   It prints the five largest counts, the earlier rivet first on a tie, and none of zero. If none is
   left, or nothing was dropped, it says under its heading "Any of them could have been spared."
   With `--caught`, it weighs the supposed job's drops against the supposed job.
+
+### A keeper's nearest misses
+- `--near` takes one of the twelve names under KEPT BY in the opening survey, exactly as it's printed
+  there. Any other name is refused with a list of the twelve.
+- It lists the three dropped rivets that came nearest to him, or as many as fell. If none did, it
+  says under its heading "Nothing fell." Every drop counts, even one in the river or the saucepan.
+- The distance is from the middle of his house front to the rivet's mark, in whole feet, rounded down.
+  If that's under four feet he has stepped clear, and the rivet is shown and ranked at four.
+- The nearest comes first. Of two that show the same number of feet, the earlier does.
