@@ -42,7 +42,8 @@ pub spec fn Clearance.covers(self, stand: Spot, impact: Spot) -> Bool {
   (end.east - impact.east).power(2) + (end.across - impact.across).power(2) >= @feet * @feet
 }
 
-fn clearance_of(stand: Spot, impact: Spot) -> Clearance {
+// How near a rivet came to someone who stood here, and heard the whistle.
+pub fn clearance_of(stand: Spot, impact: Spot) -> Clearance {
   Clearance { feet: distance_squared(step_clear(stand, impact), impact).isqrt() }
 }
 

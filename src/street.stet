@@ -161,6 +161,13 @@ pub spec fn Street.keeps_all_clear(self, landing: Landing) -> Bool {
   }
 }
 
+// How near a rivet came to whoever keeps these premises. He stands at the middle of the house
+// front, unless he has to step out from under it.
+pub fn Street.feet_from_keeper(self, premises: Premises, drop: Drop) -> Int {
+  stand = Spot { east: center(@lot_of(premises)), across: across(:frontage) }
+  safety.clearance_of(stand, impact_of(drop)).feet
+}
+
 // A dropped rivet, and what it found at the bottom.
 pub data Landing { drop: Drop, lot: Lot?, target: Target, clearance: Clearance }
 

@@ -66,3 +66,20 @@ test "the nephew has to cross the road too" {
   expect street.receive(plumb(center(0) + 96, :curb), is_saucepan_out: true).target == :saucepan
   expect street.receive(plumb(center(0) + 96, :roadway), is_saucepan_out: true).target == :roadway
 }
+
+test "a keeper's distance from a mark is a straight line, rounded down" (seed: Int) {
+  street = Street.new(seed)
+
+  // The middle of the hut is 25 feet east.
+  expect street.feet_from_keeper(:hut, plumb(20, :frontage)) == 5
+  expect street.feet_from_keeper(:hut, plumb(29, :curb)) == 12
+  expect street.feet_from_keeper(:hut, plumb(30, :curb)) == 13
+  expect street.feet_from_keeper(:hut, plumb(-15, :roadway)) == 50
+  expect street.feet_from_keeper(:hut, plumb(-300, :frontage)) == 325
+}
+
+test "a keeper who was under a rivet is as far from it as its record says" {
+  street = Street.new(1)
+  drop = plumb(each(21..=29), :frontage)
+  expect street.feet_from_keeper(:hut, drop) == 4 and street.receive(drop).clearance.feet == 4
+}
