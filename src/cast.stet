@@ -36,6 +36,12 @@ pub table Premises | title: Str         | keeper: Str? {
   hut              | "my hut"           | "myself"
 }
 
+pub fn keepers() -> List<Str> { Premises.all.filter_map(premises => premises.keeper) }
+
+pub fn kept_by(name: Str) -> Premises? {
+  Premises.all.first_where(premises => premises.keeper == name)
+}
+
 // These stand at the foot of the tower, from west to east.
 pub const site_frontage: List<Premises> = [:hoarding, :gate, :hut]
 

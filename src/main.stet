@@ -2,9 +2,12 @@
 import cli
 import file_details
 import io
+import system
+import ./cast
 import ./daybook
 import ./difference
 import ./inquiry
+import ./near_misses
 import ./plate
 import ./site
 import ./weighing
@@ -17,14 +20,15 @@ data Options {
   rivet: Int?,  // account for this one rivet instead of writing the daybook
   difference: Bool,  // print only how the supposed job differs from the true one
   weigh: Bool,  // print only the dropped rivets whose catching would lose the most
+  near: Text?,  // print only the dropped rivets that came nearest to this keeper
   out: cli.File?,  // save the text to this file instead of printing it
   plate: cli.File?,  // also save a drawing of the tower and every fall to this file, as SVG
 }
   where not difference or not caught.is_empty(), "--difference needs --caught",
-    [difference, weigh, rivet is not none].count(is_given => is_given) <= 1,
-    "give only one of --difference, --weigh and --rivet"
+    [difference, weigh, rivet is not none, near is not none].count(is_given => is_given) <= 1,
+    "give only one of --difference, --weigh, --rivet and --near"
 
-Options is cli.Cli { out as "-o --out" }
+Options is cli.Cli { near as "--near NAME", out as "-o --out" }
 
 fn main() -> u8 {
   options = cli.read<Options>("rivets") catch e { return cli.report(e) }
@@ -37,6 +41,8 @@ fn main() -> u8 {
   text = match options.rivet {
     none if options.difference => difference.report(finished)
     none if options.weigh => weighing.report(finished)
+    none if options.near is some(name) =>
+      near_misses.report(finished, cast.kept_by(name) else return cli.report(no_such_keeper()))
     none => daybook.write(finished)
     some(number) =>
       inquiry.about(finished, number) else return cli.report(never_heated("--rivet", finished))
@@ -54,6 +60,11 @@ fn main() -> u8 {
 
 fn never_heated(option: Literal, finished: site.Site) -> cli.Error {
   cli.invalid("rivets", "{option} must be 1 to {finished.ledger.total().heated} for this job")
+}
+
+fn no_such_keeper() -> cli.Error {
+  names = system.unquoted_line(cast.keepers().join(", "))
+  cli.invalid("rivets", "--near must be one of the keepers: {names}")
 }
 
 fn deliver(options: Options, finished: site.Site, text: Str) {

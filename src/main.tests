@@ -234,6 +234,9 @@ test "options that don't go together are refused, and no file is written" with s
       ("--caught 6000 --difference --weigh", "only one of"),
       ("--weigh --rivet 1", "only one of"),
       ("--caught 6000 --difference --weigh --rivet 1", "only one of"),
+      ("--near 'Mr. Gruber' --weigh", "--near"),
+      ("--near myself --rivet 1", "--near"),
+      ("--caught 6000 --difference --near myself", "--near"),
     )
     refused = run_command("--floors 10 {options} --out book.txt --plate a.svg")
     expect refused.exit_code == 2 and refused.stdout == "" and refused.stderr.contains(complaint)
@@ -243,7 +246,8 @@ test "options that don't go together are refused, and no file is written" with s
 
 test "any text can be saved, beside the plate of the supposed job" with scenarios {
   with_tool(() => {
-    options = "--floors 10 --caught 4078 {each("--difference", "--weigh", "--rivet 4078")}"
+    question = each("--difference", "--weigh", "--rivet 4078", "--near myself")
+    options = "--floors 10 --caught 4078 {question}"
     expect run_command("{options} --out text --plate a.svg") == CommandResult {}
     expect read_file("text") == run_command(options).stdout
     job = site.raise(site.Plan { seed: 208, floors: 10, caught: Set.of([4078]) })
@@ -263,5 +267,95 @@ test "the supposed job's drops are weighed against the supposed job" with scenar
         No. 6,922: 2 things lost.
         No. 5,979: 1 thing lost.
       """)
+  })
+}
+
+test "a keeper's three nearest misses are listed, the nearest first" with scenarios {
+  with_tool(() => {
+    expect run_command("--near 'Mr. Gruber'") == printing("""
+      NEAREST TO MR. GRUBER
+      ------------------------------------------------------------------------------
+
+        No. 43,857, 16 March 1928: 8 ft.
+        No. 34,791, 11 February 1928: 12 ft.
+        No. 13,762, 25 November 1927: 13 ft.
+      """)
+  })
+}
+
+test "of two misses that show the same feet, the earlier comes first" with scenarios {
+  with_tool(() => {
+    expect run_command("--near 'the Reverend Pym'") == printing("""
+      NEAREST TO THE REVEREND PYM
+      ------------------------------------------------------------------------------
+
+        No. 12,234, 18 November 1927: 8 ft.
+        No. 6,544, 28 October 1927: 13 ft.
+        No. 35,286, 13 February 1928: 13 ft.
+      """)
+  })
+}
+
+test "the nearest misses are of the job that was asked for" with scenarios {
+  with_tool(() => {
+    expect run_command("--seed 7 --floors 20 --near 'the watchman'") == printing("""
+      NEAREST TO THE WATCHMAN
+      ------------------------------------------------------------------------------
+
+        No. 19,912, 19 December 1927: 6 ft.
+        No. 4,726, 21 October 1927: 7 ft.
+        No. 6,428, 29 October 1927: 12 ft.
+      """)
+  })
+}
+
+test "the nearest misses tell of the supposed job" with scenarios {
+  with_tool(() => {
+    expect run_command("--floors 12 --caught 12234 --near 'Mr. Whitlock'") == printing("""
+      NEAREST TO MR. WHITLOCK
+      ------------------------------------------------------------------------------
+
+        No. 13,101, 22 November 1927: 20 ft.
+        No. 6,544, 28 October 1927: 34 ft.
+        No. 6,958, 29 October 1927: 44 ft.
+      """)
+  })
+}
+
+test "if fewer than three fell, those that did are listed" with scenarios {
+  with_tool(() => {
+    caught = [4300, 5224, 5615, 11_458].map(number => "--caught {number}").join(" ")
+    expect run_command("--seed 308 --floors 10 {caught} --near myself") == printing("""
+      NEAREST TO MYSELF
+      ------------------------------------------------------------------------------
+
+        No. 5,097, 22 October 1927: 13 ft.
+        No. 7,169, 29 October 1927: 76 ft.
+      """)
+  })
+}
+
+test "if none fell, the list of nearest misses says so" with scenarios {
+  with_tool(() => {
+    caught = [4300, 5097, 5224, 5615, 7169, 11_458].map(number => "--caught {number}").join(" ")
+    expect run_command("--seed 308 --floors 10 {caught} --near 'Mrs. Odom'") == printing("""
+      NEAREST TO MRS. ODOM
+      ------------------------------------------------------------------------------
+
+      Nothing fell.
+      """)
+  })
+}
+
+test "any name but a keeper's is refused with a list of the twelve" with scenarios {
+  with_tool(() => {
+    name = each("Mrs. Bassi", "mr. gruber", "Gruber", "Mr. Gruber ", "the bakery", "-", "")
+    refused = run_command("--near '{name}' --out list.txt --plate a.svg")
+    expect refused.exit_code == 2 and refused.stdout == ""
+    expect refused.stderr.contains(
+      "Mrs. Halloran, Mr. Gruber, Mr. Thrale, Miss Aldine, Mr. Costa, Mr. Whitlock, Mr. Novak, "
+        + "the Reverend Pym, Mr. Abend, Mrs. Odom, the watchman, myself"
+    )
+    expect read_file("list.txt") is none and read_file("a.svg") is none
   })
 }

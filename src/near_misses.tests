@@ -3,8 +3,7 @@ import ./reading { Book, each_plan, read_book }
 import ./site { Plan, raise }
 
 fn Book.report_for(self, keeper: Str) -> Text {
-  premises = Premises.all.first_where(kept => kept.keeper == keeper) else panic("he's a keeper")
-  report(@site, premises)
+  report(@site, cast.kept_by(keeper) else panic("he's a keeper"))
 }
 
 // Combs the book with a ruler, working outward a foot at a time from the middle of a house front.
