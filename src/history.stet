@@ -90,6 +90,8 @@ pub fn History.rivet_behind(self, id: EntryId) -> Landing {
 }
 
 pub fn History.landings(self) -> List<Landing> {
+  claim identical(result, @records())
+
   @entries.filter_map(entry => if entry.event is :landed(landing) { landing } else { none })
 }
 

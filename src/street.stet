@@ -161,9 +161,24 @@ pub spec fn Street.keeps_all_clear(self, landing: Landing) -> Bool {
   }
 }
 
+// Whether this is the straight line from the middle of a house front to a rivet's mark, rounded
+// down, or else four feet, if the line is shorter than that.
+pub spec fn Street.is_miss_by(self, premises: Premises, drop: Drop, feet: Int) -> Bool {
+  stand = @doorstep(premises) else return false
+  squared = (stand.east - drop.east()).power(2) + across(drop.lane).power(2)
+  if squared < 16 {
+    feet == 4
+  } else {
+    feet > 0 and feet * feet <= squared < (feet + 1) * (feet + 1)
+  }
+}
+
 // How near a rivet came to whoever keeps these premises. He stands at the middle of the house
 // front, unless he has to step out from under it.
 pub fn Street.feet_from_keeper(self, premises: Premises, drop: Drop) -> Int {
+  claim @is_miss_by(premises, drop, result)
+  claim result >= 4  // Nobody is ever under a rivet.
+
   stand = Spot { east: center(@lot_of(premises)), across: across(:frontage) }
   safety.clearance_of(stand, impact_of(drop)).feet
 }
