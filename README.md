@@ -24,17 +24,23 @@ Build it with `stet release -o out/rivets`. Then:
     out/rivets --seed 7 --floors 60               # another street, and a taller tower (10 to 102)
     out/rivets --out book.txt --plate plate.svg   # saves it, with a drawing of every fall and move
     out/rivets --rivet 5979                       # accounts for any one rivet, dropped or not
+    out/rivets --near "Mr. Gruber"                # the three dropped rivets that came nearest to him
     out/rivets --weigh                            # the five rivets whose catching would lose most tales
     out/rivets --caught 5979                      # the daybook, supposing that rivet had been caught
     out/rivets --caught 5979 --difference         # just how that job differs from the true one
 
-`--caught` may be repeated. The daybook, the plate, `--rivet` and `--weigh` then all tell of the
-supposed job, and its audit has the difference in it. `--weigh` runs the job again for each dropped
+`--near` takes any of the twelve names under KEPT BY in the opening survey, just as it's printed
+there, so "the watchman" and "myself" will do. It never shows less than 4 ft, since a keeper who's
+nearer than that steps clear at the whistle.
+
+`--caught` may be repeated. The daybook, the plate, `--rivet`, `--near` and `--weigh` then all tell of
+the supposed job, and its audit has the difference in it. `--weigh` runs the job again for each dropped
 rivet, which takes a few seconds at 102 floors. `--out` and `--plate` go with any of these.
 
-It exits with 2, and writes no file, for a bad option, a rivet that the job never heated,
-`--difference` without `--caught`, any two of `--difference`, `--weigh` and `--rivet`, or if the text
-and the plate would go to the same file. It exits with 1 if it can't save a file.
+It exits with 2, and writes no file, for a bad option, a rivet that the job never heated, a name that
+isn't a keeper's, `--difference` without `--caught`, any two of `--difference`, `--weigh`, `--rivet`
+and `--near`, or if the text and the plate would go to the same file. It exits with 1 if it can't save
+a file.
 
 ## What's proved
 
@@ -70,9 +76,15 @@ one. They stop short of the printed words and the plate, which are only tested.
 - **`--weigh` picks the largest of its counts,** five if that many aren't zero, and none that is. No
   count is picked twice. The largest comes first, and the earlier rivet on a tie. That each dropped
   rivet gets one count, and the right one, is only tested.
+- **`--near` measures every dropped rivet, and picks the nearest.** Each record gets one distance: the
+  straight line from the middle of the house front to its mark, rounded down, or four feet if that's
+  less. Three are picked, or all if there are fewer, and none twice. None that's left off is nearer
+  than one that's picked, or as near and earlier. The nearest comes first, and the earlier on a tie.
+  Finding the keeper's premises from his name is only tested, and so is working out the mark.
 
 The compiler also keeps the clock, the disk and the machine's random numbers out of the job, the book,
-the plate, the difference and the weighing.
+the plate, the difference, the weighing and the nearest misses, and lets none of the others change
+the job.
 
 ## What's checked at run time
 
@@ -93,6 +105,8 @@ seeds, in short towers.
 - **Suppositions.** Up to the first real catch the book is the true one, word for word, and each
   catch is noted just where its record would have stood. The difference is worked out afresh from the
   two books, and each count of `--weigh` by catching that rivet.
+- **The nearest misses.** Every keeper's list is worked out afresh from the opening survey and the
+  marks, and never puts him nearer to a rivet than its record's nearest soul.
 - **The street's rules.** A plain model replays each job. It has to agree on what each rivet struck,
   how near it came to anybody, which tale or move followed, and why. A meeting is only charged to
   moves if one of them found the two apart.
@@ -110,7 +124,7 @@ seeds, in short towers.
 In src/, site.stet runs the job, gang.stet and fall.stet get a rivet as far as the pavement, and
 neighborhood.stet decides what comes of it. The things that can happen are in tales/. daybook.stet
 and audit.stet write the book, and plate.stet draws the picture. difference.stet compares a supposed
-job with the true one, and weighing.stet is `--weigh`.
+job with the true one, weighing.stet is `--weigh`, and near_misses.stet is `--near`.
 
 Tests are beside the code. src/reading.tests reads a book back for the others, src/replay.tests has
 the model of the street, and injuries.tests, at the top, has the screen.
