@@ -44,47 +44,49 @@ a file.
 
 ## What's proved
 
-The proofs are about the simulated job and its records. They hold for a supposed job as for the true
-one. They stop short of the printed words and the plate, which are only tested.
+The proofs are about the simulated job and its records, with or without `--caught`. They stop short
+of the printed words and the plate, which are only tested. The proofs about distance take two things
+as given, which are also only tested: where each house front and pitch is, and a rivet's mark, which
+is the spot where it first comes down.
 
 - **The books balance.** A tally counts each rivet once under its real fate, so heated equals driven
   plus rejected plus dropped. A floor's tally counts just that floor's rivets.
 - **Every dropped rivet is followed down.** It has exactly one record in the street, with the number,
   day, minute, floor and catcher that the ledger gives it. No other rivet has one, and a record never
   changes. Its wind, its heat and what it struck are only tested.
-- **A drop from a higher floor takes longer.** To the clerk's hundredth of a second, it's never
-  quicker than in a vacuum, nor a fifth slower.
-- **Nobody in the survey is under a rivet.** No move takes a vendor out of the street. The whistle
-  reaches every keeper and every vendor, whether indoors, at a pitch or wheeling a cart. Each ends
-  at least as far from the rivet as its record says, which is at least four feet. That takes a step
-  of at most four feet, which there's time for from any floor. Working out the spot where it comes
-  down is only tested, and so is the nephew's step. A bounce isn't covered, and nor are the
-  passers-by, who exist only in the clerk's sentences.
-- **Nothing happens without a rivet behind it.** Every entry but a fall has causes, they're earlier
-  entries, and following them back ends at a fall. The rivets that are picked for an entry to be
-  charged to fell before it, and it does follow from each. That the street gives an entry the right
-  causes is only tested.
-- **No rivet mattered more than the one that's chosen,** and no earlier one mattered as much. The
-  standings list each rivet once, with its true count, the largest first and the earlier on a tie.
-- **A rivet that's supposed caught never reaches the street,** and only a named one is caught after
-  all. Taking one throw by itself, naming the rivet saves it just if it would have fallen. It then has
-  the same time and catcher, and otherwise it keeps its fate. That the whole job is the same up to
-  the first real catch is only tested.
-- **The tales lost and gained are all those that only one of the two jobs has,** with their days, and
-  no others. The vendors left elsewhere are just those whose pitch or premises differ. That the right
-  two jobs are compared is only tested, and so are the lists' order and which tales shift, by how much.
-- **`--weigh` picks the largest of its counts,** five if that many aren't zero, and none that is. No
-  count is picked twice. The largest comes first, and the earlier rivet on a tie. That each dropped
-  rivet gets one count, and the right one, is only tested.
-- **`--near` measures every dropped rivet, and picks the nearest.** Each record gets one distance: the
-  straight line from the middle of the house front to its mark, rounded down, or four feet if that's
-  less. Three are picked, or all if there are fewer, and none twice. None that's left off is nearer
-  than one that's picked, or as near and earlier. The nearest comes first, and the earlier on a tie.
-  Finding the keeper's premises from his name is only tested, and so is working out the mark.
+- **A drop from a higher floor takes longer.** To the clerk's hundredth of a second, a fall takes at
+  least as long as in a vacuum, and less than a fifth longer.
+- **No keeper or vendor is under a rivet.** No move takes a vendor out of the street. When a rivet
+  falls, each of them ends at least as far from its mark as the record's "nearest soul", which is at
+  least four feet. Nobody has to step more than four feet, and at five feet a second there's time for
+  that from any floor. That somebody really was as near as the record says is only tested, and so is
+  the nephew's step. A bounce isn't covered, and nor are the passers-by, who exist only in the
+  clerk's sentences.
+- **Nothing happens without a rivet behind it.** Every tale and every vendor's move has earlier
+  causes, and following them back ends at a fall. The clerk only blames it on rivets that fell before
+  it, and that its causes lead back to. That it's given the right causes is only tested.
+- **No rivet mattered more than the one that the audit names,** going by how many tales and moves
+  follow from each, and no earlier one mattered as much. The audit's ranking has each dropped rivet
+  once, with that count, the largest first and the earlier on a tie.
+- **A rivet that's supposed caught never reaches the street,** and only one that `--caught` names is
+  "caught after all". Taking one throw by itself, a named rivet that would have fallen is caught, at
+  the same time and by the same catcher, and one that wouldn't have fallen keeps its fate. That every
+  such catch is reported is only tested, and so is that the job is unchanged up to the first of them.
+- **`--difference` finds the tales lost and gained.** They're all those that only one of the two jobs
+  has, with their days, and no others. The vendors left elsewhere are just those whose pitch or
+  premises differ. That the right two jobs are compared is only tested, and so are the lists' order,
+  which tales come sooner or later, and by how much.
+- **`--weigh` picks the five rivets with the largest counts,** and leaves out any whose count is zero.
+  The largest comes first, and the earlier rivet on a tie. That each dropped rivet gets one count, and
+  the right one, is only tested.
+- **`--near` picks the three nearest rivets, counting anything under four feet as four.** Every
+  dropped rivet is measured once, in a straight line from the middle of the house front to its mark,
+  rounded down. Three are picked, or all if fewer fell, the nearest first and the earlier on a tie.
+  So a rivet at 0 ft can be left off for earlier ones at 4 ft. Finding the keeper's premises from his
+  name is only tested.
 
-The compiler also keeps the clock, the disk and the machine's random numbers out of the job, the book,
-the plate, the difference, the weighing and the nearest misses, and lets none of the others change
-the job.
+The compiler also checks that the job and all that's written or drawn from it use no clock, no file
+and none of the machine's random numbers, and that writing or drawing can't change the job.
 
 ## What's checked at run time
 
