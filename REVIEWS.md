@@ -46,3 +46,60 @@ NOTES.md names both of these, so they aren't counted as bugs.
   `--weigh` at 102 floors (4 s), wrong and malformed names, and options that exclude each other.
 - I sent the text and the plate to hard, symbolic, dangling and looping links, pipes, a folder, a
   missing folder, a full device, a closed output, and one file under two names.
+
+## 7 January 2027, at 7db3c60
+
+This review looked where the last one didn't. It found one bug in the street, and a slip of
+punctuation. I saw no lost file or panic. The last review's bug is still there.
+
+### Bug 1: a vendor who can get no nearer to Mrs. Bassi's pitch moves anyway
+
+- **Input:** `--seed 61`, on the evening of 25 November 1927. The Sidewalk Superintendents send Dot
+  Feeney to the hoarding, where Mrs. Bassi is. Dot is by the site gate, which is next door.
+- **The right answer:** She stays by the gate. NOTES.md says that if a tale sends a vendor "to Mrs.
+  Bassi's when he's already as near to it as he can get, he stays put and no move is written."
+- **What it did:** It writes "But Mrs. Bassi is there, and will not be shifted. Dot Feeney makes do
+  with the curb by the old saddlery." That's next door on the other side, and no nearer.
+  `--rivet 11194` then owes three things to that rivet, one of which is this move.
+- **It changes the story and the audit.** In `--seed 337`, on 3 November, Dot goes from the hut to the
+  barber's, each two lots from the hoarding. No. 6,032 comes second in the audit with 13 events, and
+  ten of them are that move and what follows from it (`--rivet 6032`).
+- It happens in 87 of seeds 1 to 3,000 at 48 floors, though not in the default job.
+
+### Bug 2: a sentence of the audit ends in two periods
+
+- **Input:** `--seed 968`, in the audit's second run.
+- **The right answer:** One period after "Co.", as the book has after "p.m."
+- **What it did:** "…and the firm of Orsolya & Co.. We get instead…". It's in 2 of those 3,000 books.
+
+### For the owner to decide
+
+1. **The clerk may say that nothing came of a rivet whose catching loses tales.** `--seed 27 --rivet
+   33619` says "Nothing came of it. I waited." But with `--caught 33619 --difference`, we go without
+   Mr. Janko's sharpening Miss Roy's shears, and his proposal. She flees to where the fewest have
+   fallen, so with that one caught she goes to the bird shop on 17 March, and not to Hobb's lot. In 28
+   of 120 jobs, some rivet that's owed nothing loses a tale if it's caught. NOTES.md calls `--weigh`
+   "the other view", so this isn't counted as a bug. Should such a rivet get a share of her move?
+2. **A save that fails can leave a new plate beside no book.** With `--plate p --out missing/book`,
+   it exits with 1, and p has already been replaced. Only exit 2 promises to write no file. Is that
+   enough?
+
+### What I tried
+
+- I read every tale and remark against what has to be true for it to be told.
+- A separate script followed each vendor, move by move, from the opening survey to the closing one, in
+  7,000 books of 14, 48 and 102 floors. It also looked for unfilled blanks, lines that are too long,
+  and a Nico who's named best catcher but isn't at the close.
+- In 600 jobs, with negative and 63-bit seeds among them, I caught up to eight rivets, each chosen
+  from the job that the earlier catches left.
+  - Their order and repeats made no difference, and each was "caught after all" just if it fell
+    without its own `--caught`. `--difference` was the audit's section, word for word.
+  - Up to 31 floors, the standings agreed with `--rivet` for every drop.
+  - Each plate was well-formed XML with every fall inside its frame and the audit's winner in
+    yellow. Each vendor's line ended where the closing survey leaves him.
+- In the same jobs, naming 20 rivets that didn't fall changed no day's entries, and each true book's
+  floors were word for word the first floors of that seed's tallest tower.
+- I tried numbers as the book prints them (`5,979` is refused), other ways to write them, repeated
+  options, and empty, dashed and accented file names.
+- I tried a save that's cut short by a size limit, eight commands saving to one file at once, a
+  private file's mode, and another locale and time zone. No file was left half saved.
