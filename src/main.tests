@@ -359,3 +359,68 @@ test "any name but a keeper's is refused with a list of the twelve" with scenari
     expect read_file("list.txt") is none and read_file("a.svg") is none
   })
 }
+
+test "a vendor who's next door to Mrs. Bassi doesn't cross to her other side" with scenarios {
+  with_tool(() => {
+    expect run_command("--seed 61 --rivet 11194") == printing("""
+      No. 11,194 was heated for the 10th floor at 8:01 a.m. on Wednesday 16 November
+      1927. Thrown to Doyle. Dropped.
+
+        | No. 11,194, 8:01 a.m. Thrown 50 ft to Doyle.
+        | Fell 120 ft in 2.77 s, wind W 20 mph. Arrived at 1,715°F, orange.
+        | At the hoarding. Nearest soul 16 ft.
+
+        It glanced off a girder and burned a neat hole in the hoarding, at the
+        height of the eye. Within ten minutes there was an eye in it.
+
+      To it we owe:
+
+        1. The peephole in the hoarding.
+        2. The Sidewalk Superintendents, from 1.
+      """)
+  })
+}
+
+test "a rivet isn't credited with what would follow from a move that gains nothing" with scenarios {
+  with_tool(() => {
+    expect run_command("--seed 337 --rivet 6032") == printing("""
+      No. 6,032 was heated for the 5th floor at 2:05 p.m. on Tuesday 25 October
+      1927. Thrown to Doyle. Dropped.
+
+        | No. 6,032, 2:05 p.m. Thrown 52 ft to Doyle.
+        | Fell 60 ft in 1.94 s, wind W 10 mph. Arrived at 1,759°F, orange.
+        | At the hoarding. Nearest soul 13 ft.
+
+        It glanced off a girder and burned a neat hole in the hoarding, at the
+        height of the eye. Within ten minutes there was an eye in it.
+
+      To it we owe:
+
+        1. The peephole in the hoarding.
+        2. The Sidewalk Superintendents, from 1.
+      """)
+  })
+}
+
+test "a vendor who can get nearer to Mrs. Bassi still makes do" with scenarios {
+  with_tool(() => {
+    expect run_command("--seed 4 --floors 10 --rivet 4585") == printing("""
+      No. 4,585 was heated for the 4th floor at 9:56 a.m. on Wednesday 19 October
+      1927. Thrown to Lahache. Dropped.
+
+        | No. 4,585, 9:56 a.m. Thrown 49 ft to Lahache.
+        | Fell 48 ft in 1.73 s, wind W 7 mph. Arrived at 1,839°F, orange.
+        | At the hoarding. Nearest soul 13 ft.
+
+        It glanced off a girder and burned a neat hole in the hoarding, at the
+        height of the eye. Within ten minutes there was an eye in it.
+
+      To it we owe:
+
+        1. The peephole in the hoarding.
+        2. The Sidewalk Superintendents, from 1.
+        3. Dot Feeney's move of 28 October, from 2.
+        4. The chestnut edition, from 3.
+      """)
+  })
+}
