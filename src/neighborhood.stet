@@ -238,8 +238,19 @@ fn Neighborhood.move(
   causes: [EntryId],
 ) {
   proved require not causes.is_empty() and @history.holds(causes)
+  proved require motive is not :making_do
   claim identical(@history.records(), (old @history).records())
   claim @history.entries.size >= (old @history).entries.size
+
+  // Whoever makes do was after Mrs. Bassi's pitch, and ends nearer to it than he was.
+  claim every id in (old @history).entries.size..@history.entries.size {
+    if @history.entries[id].event is :moved(move) and move.motive is :making_do {
+      @street.holder(wanted) == :chestnuts
+        and @street.holder(move.to) == move.vendor
+        and move.from == (old @street).pitch(move.vendor)
+        and if move.from is some(from) { (move.to - wanted).abs() < (from - wanted).abs() }
+    }
+  }
 
   from = @street.pitch(vendor)
   @street.vacate(vendor)

@@ -206,6 +206,27 @@ test "Mrs. Bassi can't be turned out, so a rival makes do with the nearest free 
   expect here.last().event is :moved(move) and move.vendor == :ice and move.motive == :making_do
 }
 
+test "a rival for Mrs. Bassi's pitch ends nearer to her if he can, and otherwise stays put" (
+  seed: Int,
+  hers: Lot,
+) {
+  var before = Neighborhood.new(seed)
+  before.drop(plumb(0, :roadway))
+  before.move(8, :chestnuts, hers, :design, [0])
+  for (rival, his) in before.street.pitches() {
+    if rival is :chestnuts { continue }
+    var after = copy before
+    after.move(8, rival, hers, :design, [0])
+    gap = (his - hers).abs()
+    if before.street.free_pitches().any(lot => (lot - hers).abs() < gap) {
+      expect after.street.pitch(rival) is some(lot) and (lot - hers).abs() < gap
+    } else {
+      expect after.street.pitches() == before.street.pitches()
+      expect after.history.entries == before.history.entries
+    }
+  }
+}
+
 test "the nephew isn't named best catcher until the ledger bears it out" {
   var here = Neighborhood.new(1)
   here.drop(plumb(50, :curb))

@@ -284,9 +284,14 @@ fn Scene.removal(
   var scene = copy self
   from = scene.pitches.swap_remove(vendor)
   is_hers = scene.holder(wanted) == :chestnuts
-  to = if is_hers { scene.best_free_pitch(lot => (lot - wanted).abs()) } else { wanted }
-  if from == to { return [] }
+  if from == wanted { return [] }
+  if is_hers and from is some(own) {
+    nearer =
+      List.filled_by(15, lot => lot).filter(lot => (lot - wanted).abs() < (own - wanted).abs())
+    if nearer.all(lot => @holder(lot) is not none) { return [] }
+  }
 
+  to = if is_hers { scene.best_free_pitch(lot => (lot - wanted).abs()) } else { wanted }
   move = Move { vendor, from, to, motive: if is_hers { :making_do } else { motive } }
   arrival = Entry { day, event: :moved(move), causes }
   evicted = scene.holder(to) else return [arrival]
@@ -341,8 +346,8 @@ fn Scene.moves_for_near_miss(self, landing: Landing) -> List<Entry> {
   @removal(tempted, here, :hope, causes)
 }
 
-test "vendors move just as the tales and their tempers say, and for no other reason" {
-  finished = site.raise(each_plan())
+fn check_moves(plan: Plan) {
+  finished = site.raise(plan)
   var scene = Scene.new(finished)
   entries = finished.neighborhood.history.entries
   expect entries[0].event is :landed(_)
@@ -361,4 +366,12 @@ test "vendors move just as the tales and their tempers say, and for no other rea
     rest = entries[id + 1..]
     expect rest[..rest.find_where(later => later.event is not :moved(_)) else rest.size] == due
   }
+}
+
+test "vendors move just as the tales and their tempers say, and for no other reason" {
+  check_moves(each_plan())
+}
+
+test "in any street, vendors move just as the model says" (seed: Int) {
+  check_moves(Plan { seed, floors: 24 })
 }
