@@ -25,6 +25,7 @@
 11. No rivet that `--near` leaves off its list came nearer to that keeper, in whole feet, than one
     that's on it.
 12. Asking `--near` changes nothing in the street, nor in any book or plate.
+13. A vendor who makes do always ends nearer to Mrs. Bassi than he was.
 
 ## Other rules
 - The tower has 48 floors unless asked otherwise, and may have from 10 to 102.
@@ -45,8 +46,8 @@
 - Every distance in the street is a straight line. The curb is 12 feet out from the house fronts, and
   the road 30.
 - A rivet's "mark" is where it first came down, even if that was the river or a passing truck.
-- If a tale sends a vendor to the pitch that he has, or to Mrs. Bassi's when he's already as near to
-  it as he can get, he stays put and no move is written.
+- If a tale sends a vendor to the pitch that he has, or to Mrs. Bassi's when no free pitch is nearer
+  to hers than his own, he stays put, and no move is written, drawn or counted.
 - A tale happens at most once in a job, and at most one happens in an evening.
 - Two vendors meet, or a vendor and a shop, only once a move has brought them side by side for three
   days. That's owed to the moves that put them there. Those who start side by side have to be parted

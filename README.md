@@ -65,6 +65,8 @@ is the spot where it first comes down.
 - **Nothing happens without a rivet behind it.** Every tale and every vendor's move has earlier
   causes, and following them back ends at a fall. The clerk only blames it on rivets that fell before
   it, and that its causes lead back to. That it's given the right causes is only tested.
+- **A vendor who makes do ends nearer to Mrs. Bassi than he was.** That he does move when a nearer
+  pitch is free, and otherwise stays put, is only tested.
 - **No rivet mattered more than the one that the audit names,** going by how many tales and moves
   follow from each, and no earlier one mattered as much. The audit's ranking has each dropped rivet
   once, with that count, the largest first and the earlier on a tie.

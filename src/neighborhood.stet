@@ -228,7 +228,7 @@ fn Neighborhood.is_restless(self, vendor: Vendor, day: Size) -> Bool {
 }
 
 // Gives a vendor the pitch that he wants, and turns out whoever has it. If she can't be turned out,
-// he gets as near as he can.
+// he gets as near as he can, and keeps his own pitch if no free one is nearer.
 fn Neighborhood.move(
   edit self,
   day: Size,
@@ -255,7 +255,12 @@ fn Neighborhood.move(
   from = @street.pitch(vendor)
   @street.vacate(vendor)
   to = if @street.holder(wanted)?.temper == :rooted {
-    @street.nearest_free_pitch(wanted)
+    nearest = @street.nearest_free_pitch(wanted)
+    if from is some(own) and (own - wanted).abs() <= (nearest - wanted).abs() {
+      own
+    } else {
+      nearest
+    }
   } else {
     wanted
   }
