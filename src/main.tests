@@ -29,6 +29,15 @@ test "a file that can't be saved is reported" with scenarios {
   })
 }
 
+test "a text that can't be saved doesn't cost the old plate" with scenarios {
+  with_tool(() => {
+    write_file("p", "my old plate\n")
+    failed = run_command("--floors 10 --plate p --out missing/book")
+    expect failed.exit_code == 1 and failed.stdout == "" and failed.stderr.contains("missing")
+    expect read_file("p") == "my old plate\n"
+  })
+}
+
 test "one rivet can be looked up, if there was such a rivet" with scenarios {
   with_tool(() => {
     expect run_command("--floors 10 --rivet 1200").stdout.starts_with("No. 1,200 was heated")
