@@ -26,6 +26,7 @@
     that's on it.
 12. Asking `--near` changes nothing in the street, nor in any book or plate.
 13. A vendor who makes do always ends nearer to Mrs. Bassi than he was.
+14. A mistyped folder costs neither of the files that were there.
 
 ## Other rules
 - The tower has 48 floors unless asked otherwise, and may have from 10 to 102.
@@ -38,6 +39,7 @@
 - He's named best catcher twenty floors after the saucepan, or later if the ledger doesn't yet show
   that he misses the smallest share.
 - A refused command writes no file, even one that's new and is named for both the text and the plate.
+- A folder that's named for both the text and the plate is a failed save (exit 1), and not a refusal.
 - A floor takes four working days, and the forge is hoisted every sixth floor.
 - Seconds of fall are measured to the street, even if the rivet lands on a roof. Time spent lying on
   a beam cools it, but isn't part of its fall.

@@ -39,8 +39,12 @@ rivet, which takes a few seconds at 102 floors. `--out` and `--plate` go with an
 
 It exits with 2, and writes no file, for a bad option, a rivet that the job never heated, a name that
 isn't a keeper's, `--difference` without `--caught`, any two of `--difference`, `--weigh`, `--rivet`
-and `--near`, or if the text and the plate would go to the same file. It exits with 1 if it can't save
-a file.
+and `--near`, or if the text and the plate would go to the same file.
+
+It exits with 1 if it can't save a file. If either file's folder is missing, or its name is a
+folder's, neither file is changed and no new one is left. Each file is saved whole or not at all, but
+the plate goes first. So a later failure, such as a full disk, a closed pipe or a power cut, can still
+leave the new plate beside the old text, or beside none.
 
 ## What's proved
 
@@ -118,6 +122,8 @@ seeds, in short towers.
   that its record gives, and its wind and heat fit that day's weather.
 - The chestnut seller's story, the plate, `--rivet` and the command line, and that a seed always gives
   the same book.
+- **That a mistyped folder costs no file.** test/mistyped.sh gives the built program each kind of bad
+  name, for the text, the plate or both.
 - **That no sentence hurts anybody.** A test screens every string in src/ for words of injury, and for
   a blow in the same sentence as a person or a part of one. It fails until someone has read each such
   sentence and listed it in test/harmless_sentences.txt. It goes by lists of words, so an injury

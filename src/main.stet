@@ -72,6 +72,8 @@ fn deliver(options: Options, finished: site.Site, text: Str) {
     clash = cli.invalid("rivets", "the text and the plate would go to the same file")
     if is_text_file(file.path(), options.out) { fail clash }
 
+    // The plate is saved first, so the text's name has to be tried before that.
+    if options.out is some(out) { rehearse_save(out.path()) }
     io.save_or_print(file.path(), add => add(plate.draw(finished)))
 
     // Two names for a new file can only be compared once it exists, so it has to be taken back.
@@ -84,8 +86,22 @@ fn deliver(options: Options, finished: site.Site, text: Str) {
   io.save_or_print(options.out?.path(), add => add(text))
 }
 
-// Whether this is the file that the text will go to, by --out or by the shell's doing.
+type Abandoned {}
+
+// Begins a save and abandons it, so that it fails as a real one would, but changes nothing.
+fn rehearse_save(path: Path) {
+  // Opening and closing a pipe would tell its reader that the text had ended.
+  if io.stat(path)?.kind == :pipe { return }
+  io.save_or_print(path, _ => fail Abandoned {}) catch Abandoned(_) {}
+}
+
+// Whether this is the file that the text will go to, by --out or by the shell's doing. A folder
+// isn't, since nothing can be saved to it.
 fn is_text_file(path: Path, out: cli.File?) -> Bool {
-  if out is some(named) { return io.is_same_file(path, named.path()) }
-  io.stat(path)?.kind == :file and io.is_same_file(path, "/dev/stdout")
+  kind = io.stat(path)?.kind
+  if out is some(named) {
+    return kind != :folder and io.is_same_file(path, named.path())
+  }
+
+  kind == :file and io.is_same_file(path, "/dev/stdout")
 }

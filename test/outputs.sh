@@ -44,3 +44,11 @@ done
 # Nothing can be lost here.
 "$PROGRAM" --floors 10 --plate /dev/null > /dev/null
 "$PROGRAM" --floors 10 --plate /dev/stdout --out one | cmp - plate
+"$PROGRAM" --floors 10 --plate two --out /dev/stdout | cmp - book
+
+# One reader can take the plate from a named pipe, and then the text from another.
+mkfifo first second
+timeout 20 cat first second > piped &
+timeout 20 "$PROGRAM" --floors 10 --plate first --out second
+wait $!
+cat plate book | cmp - piped
