@@ -261,3 +261,28 @@ test "if no rivet is dropped, the street is unchanged and the audit names none" 
   expect book.verdict().contains("None was dropped.") and not book.verdict().contains("No. ")
   expect not plate.draw(book.site).contains("mattered most")
 }
+
+// What the clerk makes of his second run.
+fn Book.findings(self) -> Text { between(@verdict(), "that it was caught. ", " There are ") }
+
+test "if the winner is owed one move and it's lost, other rivets have seen to nothing" {
+  expect read_book(Plan { seed: 14_728, floors: 10 })
+    .findings()
+    .starts_with("We go without one move. We get instead Senator's waltz,")
+
+  caught = Set.of([4300, 5097, 5615, 7169, 11_458])
+  expect read_book(Plan { seed: 308, floors: 10, caught }).findings()
+    == "We go without one move. One vendor ends up in the wrong place."
+}
+
+test "if no other rivet falls, none does what it can" {
+  caught = Set.of([4300, 5224, 5615, 7169, 11_458])
+  expect read_book(Plan { seed: 308, floors: 10, caught }).findings()
+    == "We go without the lighting of Mrs. Bassi's stove, the lucky spot and the trade in lucky "
+      + "chestnuts. One vendor ends up in the wrong place."
+}
+
+test "if the winner is owed nothing, there's nothing for other rivets to see to" {
+  caught = Set.of([4864, 5472, 6124, 6620, 6655, 7084, 11_248])
+  expect read_book(Plan { seed: 18, floors: 10, caught }).findings() == "Nothing is lost."
+}
