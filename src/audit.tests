@@ -17,6 +17,9 @@ fn Book.verdict(self) -> Text {
   flowed(@text.cut_text("THE RIVET THAT MATTERED MOST").1 else panic("there's a verdict"))
 }
 
+// What the clerk makes of his second run.
+fn Book.findings(self) -> Text { between(@verdict(), "that it was caught. ", " There are ") }
+
 // The entries that follow from a landing, in order.
 fn descendants(history: History, root: EntryId) -> List<EntryId> {
   var family: List<EntryId> = [root]
@@ -207,31 +210,63 @@ test "other rivets don't find people in other places, if everybody moves just as
   expect not book.verdict().contains("standing in other places")
 }
 
-// Holds what's said of the other rivets to what they do in the second run.
-fn check_other_rivets(plan: Plan) {
-  book = read_book(plan)
-  other = book.second_run()
-  said = between(book.verdict(), "that it was caught. ", ". ")
-  if book.tales().all(title => other.tales().has(title)) {
-    expect said
-      == "I find that other rivets would have seen to all of it in time"
-        + match book.unmade_moves().size {
-          0 => ""
-          1 => ", but for one move"
-          else => ", but for {prose.in_words(book.unmade_moves().size)} moves"
-        }
+// How many of the things that are owed to the winner get done without it.
+fn Book.done_by_others(self, other: Book) -> Size {
+  descendants(@history, ranking(@history)[0]).count(id => match @history.entries[id].event {
+    :landed(_) => panic("a landing follows from nothing")
+    :moved(move) => arrivals(other.history.entries).has((move.vendor, move.to))
+    :turned(turn) => other.history.has(turn)
+  })
+}
 
-    return
+// What the clerk should say first of his second run.
+fn Book.fair_finding(self, other: Book) -> Text {
+  lost = @tales().filter(title => not other.tales().has(title))
+  if lost.is_empty() {
+    owed = descendants(@history, ranking(@history)[0])
+    unmade = @unmade_moves().size
+    moves = if unmade == 1 { "one move" } else { "{prose.in_words(unmade)} moves" }
+    if owed.is_empty() { return "Nothing is lost." }
+    if owed.all(id => @history.entries[id].event is :moved(_)) and @done_by_others(other) == 0 {
+      return "We go without {moves}."
+    }
+
+    but = if unmade == 0 { "" } else { ", but for {moves}" }
+    return "I find that other rivets would have seen to all of it in time{but}. I prefer to think "
+      + "of it as the one that did not wait to be asked."
   }
 
-  struck = Map.of(book.history.landings(), landing => (landing.drop.number, landing.target))
+  loss = "We go without {summary(lost)}."
+  if reading.records(other.text).is_empty() { return loss }
+
+  struck = Map.of(@history.landings(), landing => (landing.drop.number, landing.target))
   finds_others = other.history.landings().any(landing => {
     struck.get(landing.drop.number) is some(target) and target != landing.target
   })
 
-  expect said
-    == "Other rivets do what they can"
-      + if finds_others { ", but they find people standing in other places" } else { "" }
+  but = if finds_others { ", but they find people standing in other places" } else { "" }
+  "Other rivets do what they can{but}. {loss}"
+}
+
+// Holds what's said of the other rivets to what they do in the second run.
+fn check_other_rivets(plan: Plan) {
+  book = read_book(plan)
+  if book.history.entries.is_empty() { return }  // There's no winner, and so no second run.
+
+  other = book.second_run()
+  said = book.findings()
+
+  // However it's worded, they get no credit for work that none of them did.
+  if said.contains("seen to") { expect book.done_by_others(other) > 0 }
+  if said.lower_ascii().contains("other rivets") { expect other.site.ledger.total().dropped > 0 }
+
+  finding = book.fair_finding(other)
+  expect said.starts_with(finding)
+  rest = said[finding.size..]
+  gains = other.tales().any(title => not book.tales().has(title))
+  how = if said.contains("We go without") { "instead" } else { "besides" }
+  expect rest.starts_with(" We get {how} ") == gains
+  expect gains or rest == "" or (rest.ends_with(" in the wrong place.") and rest.count(".") == 1)
 }
 
 test "the audit says only what the other rivets do in its second run" {
@@ -240,6 +275,13 @@ test "the audit says only what the other rivets do in its second run" {
 
 test "in any street, the audit says only what the other rivets do" (seed: Int) {
   check_other_rivets(Plan { seed, floors: 12 })
+}
+
+test "however few fall, the audit says only what the other rivets do" (seed: Int, spared: [u8; 4]) {
+  drops = raise(Plan { seed, floors: 10 }).neighborhood.history.drops()
+  falling = spared[..each(1..=4)].filter_map(pick => drops.get(pick % 16)?.number)
+  caught = drops.map(drop => drop.number).filter(number => not falling.has(number))
+  check_other_rivets(Plan { seed, floors: 10, caught: Set.of(caught) })
 }
 
 // Only about one seed in some hundred thousands gives this job, and one in tens of millions the
@@ -261,9 +303,6 @@ test "if no rivet is dropped, the street is unchanged and the audit names none" 
   expect book.verdict().contains("None was dropped.") and not book.verdict().contains("No. ")
   expect not plate.draw(book.site).contains("mattered most")
 }
-
-// What the clerk makes of his second run.
-fn Book.findings(self) -> Text { between(@verdict(), "that it was caught. ", " There are ") }
 
 test "if the winner is owed one move and it's lost, other rivets have seen to nothing" {
   expect read_book(Plan { seed: 14_728, floors: 10 })
