@@ -27,6 +27,7 @@
 12. Asking `--near` changes nothing in the street, nor in any book or plate.
 13. A vendor who makes do always ends nearer to Mrs. Bassi than he was.
 14. A mistyped folder costs neither of the files that were there.
+15. The clerk never credits other rivets with work that none did.
 
 ## Other rules
 - The tower has 48 floors unless asked otherwise, and may have from 10 to 102.
@@ -58,6 +59,10 @@
   in full for each.
 - The audit's second run lists the tales that are lost. If none is, the clerk counts the winner's
   moves that are lost instead. A move isn't lost if that vendor ever moves to that pitch.
+  - If the winner is owed only moves, all are lost and no tale is, he says "We go without two
+    moves.", or however many, and any gains are "instead".
+  - If it's owed nothing, he says "Nothing is lost.", and any gains are "besides".
+  - If no rivet falls in the second run, he leaves out "Other rivets do what they can."
 - The counts that the clerk gives for his theories are true. What "chance would give" is his own
   rough figure. A review counts the rivets since he framed the theory, and "the one before" the first
   of those is the last that fell before he framed it.

@@ -151,35 +151,12 @@ pub fn descent(history: History, root: EntryId) -> List<Text> {
 fn had_it_been_caught(site: Site, root: EntryId) -> Text {
   real = site.neighborhood.history
   other = raise(site.plan.catching(real.rivet_behind(root).drop.number)).neighborhood
-  lost = difference.only_in(real, other.history)
-  gained = difference.only_in(other.history, real)
   displaced = difference.displaced(site.neighborhood.street, other.street).size
 
   var sentences: List<Text> = [
     "As a check, I have worked the whole job over again on the supposition that it was caught.",
   ]
-  if lost.is_empty() {
-    unmade = unmade_moves(real, root, other.history)
-    but = if unmade == 0 { "" } else { ", but for {prose.counted(unmade, "move", "moves")}" }
-    sentences.push(
-      "I find that other rivets would have seen to all of it in time{but}. I prefer to think of it as the one that did not wait to be asked."
-    )
-  } else {
-    but = if strikes_differ(real, other.history) {
-      ", but they find people standing in other places"
-    } else {
-      ""
-    }
-
-    sentences.push("Other rivets do what they can{but}. We go without {sample(lost)}.")
-  }
-
-  if not gained.is_empty() {
-    sentences.push(
-      "We get {if lost.is_empty() { "besides" } else { "instead" }} {sample(gained)}, which I cannot picture."
-    )
-  }
-
+  sentences.append(losses_and_gains(real, root, other.history))
   if displaced > 0 {
     sentences.push(
       "{prose.capitalized(prose.counted(displaced, "vendor ends", "vendors end"))} up in the wrong place."
@@ -187,6 +164,47 @@ fn had_it_been_caught(site: Site, root: EntryId) -> Text {
   }
 
   sentences.join(" ")
+}
+
+// The sentences that say how the other history does without a rivet.
+fn losses_and_gains(real: History, root: EntryId, other: History) -> List<Text> {
+  lost = difference.only_in(real, other)
+  gained = difference.only_in(other, real)
+  owed = reckoning.weight(real, root)
+  unmade = unmade_moves(real, root, other)
+  moves = prose.counted(unmade, "move", "moves")
+
+  var sentences = List<Text>(), how = "instead"
+  if not lost.is_empty() {
+    if not other.landings().is_empty() {
+      but = if strikes_differ(real, other) {
+        ", but they find people standing in other places"
+      } else {
+        ""
+      }
+
+      sentences.push("Other rivets do what they can{but}.")
+    }
+
+    sentences.push("We go without {sample(lost)}.")
+  } else if owed == 0 {
+    sentences.push("Nothing is lost.")
+    how = "besides"
+  } else if unmade == owed {
+    sentences.push("We go without {moves}.")
+  } else {
+    but = if unmade == 0 { "" } else { ", but for {moves}" }
+    sentences.push(
+      "I find that other rivets would have seen to all of it in time{but}. I prefer to think of it as the one that did not wait to be asked."
+    )
+    how = "besides"
+  }
+
+  if not gained.is_empty() {
+    sentences.push("We get {how} {sample(gained)}, which I cannot picture.")
+  }
+
+  sentences
 }
 
 // Counts the moves that follow from a rivet, to a pitch that the vendor never moves to without it.

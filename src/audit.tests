@@ -314,6 +314,15 @@ test "if the winner is owed one move and it's lost, other rivets have seen to no
     == "We go without one move. One vendor ends up in the wrong place."
 }
 
+test "if the winner is owed only moves and all are lost, the clerk counts them" {
+  caught = Set.of([
+    4071, 4570, 4610, 4954, 5422, 5542, 5819, 5822, 6315, 6333, 6341, 6507, 6532, 6587, 7009,
+    10_805, 11_660, 11_678,
+  ])
+  expect read_book(Plan { seed: 629, floors: 10, caught }).findings()
+    == "We go without two moves. One vendor ends up in the wrong place."
+}
+
 test "if no other rivet falls, none does what it can" {
   caught = Set.of([4300, 5224, 5615, 7169, 11_458])
   expect read_book(Plan { seed: 308, floors: 10, caught }).findings()
