@@ -433,3 +433,30 @@ test "a vendor who can get nearer to Mrs. Bassi still makes do" with scenarios {
       """)
   })
 }
+
+test "a tale whose vendor stays put still happens, and is owed to the same rivet" with scenarios {
+  with_tool(() => {
+    expect run_command("--seed 28 --floors 10 --rivet 5610") == printing("""
+      No. 5,610 was heated for the 5th floor at 11:15 a.m. on Saturday 22 October
+      1927. Thrown to Doyle. Dropped.
+
+        | No. 5,610, 11:15 a.m. Thrown 53 ft to Doyle.
+        | Fell 60 ft in 1.94 s, wind E 7 mph. Arrived at 1,706°F, orange.
+        | At the bird shop. Nearest soul 6 ft.
+
+        It landed in the birdbath, beside a parrot named Coolidge, whom Mr. Novak
+        has never been able to sell because he does not say anything. He had heard
+        my whistle, and he saw what came of it. He looked at the steam for some time
+        with one eye.
+
+      To it we owe:
+
+        1. The education of the parrot.
+        2. Mr. Whitlock's dive into the hamper, from 1.
+        3. The parrot's command of the ice wagon, from 2.
+        4. Mr. Whitlock's collars, from 2.
+        5. Mr. Whitlock's buying a rose, from 4.
+        6. The parrot's place on the payroll, from 2.
+      """)
+  })
+}

@@ -67,3 +67,15 @@ test "Senator isn't new to the cornet in a street where he began beside it" {
   waltz = book.history.find(:horse_waltzes) else panic("they're parted, and meet again")
   expect not book.passages[waltz].text.contains("first time")
 }
+
+test "a vendor who's there already isn't said to go there" {
+  (seed, floors, turn, words): (Int, site.Floors, Turn, Str) = each(
+    (28, 10, :parrot_mimics, "has fetched Senator along the curb"),
+    (3, 48, :borrowers, "has gone to supply them"),
+    (19, 48, :rivet_futures, "has gone to cry"),
+    (10, 48, :aldine_descends, "to come"),
+  )
+  book = read_book(site.Plan { seed, floors })
+  id = book.history.find(turn) else panic("the tale still happens")
+  expect book.history.is_idle(id) and not book.passages[id].text.contains(words)
+}
