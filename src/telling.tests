@@ -1,5 +1,8 @@
+import ./fixtures { plumb }
+import ./history { Entry }
 import ./reading { Book, flowed, read_book }
 import ./site
+import ./street { Street }
 
 // The tale in which the rivet fell that another tale's words are about.
 table subject(turn: Turn) -> Turn {
@@ -78,4 +81,64 @@ test "a vendor who's there already isn't said to go there" {
   book = read_book(site.Plan { seed, floors })
   id = book.history.find(turn) else panic("the tale still happens")
   expect book.history.is_idle(id) and not book.passages[id].text.contains(words)
+}
+
+// Words of coming and going, and words that put somebody on a spot, which Mrs. Bassi may have.
+const travels: [Str] = [
+  " along ", " at the door", " attendance", " brought ", " came ", " claimed ", " come ", " comes ",
+  " door and", " fetch", " follow", " go ", " goes ", " gone ", " left ", " move", " now at ",
+  " on the steps", " opening ", " underneath", " went ",
+]
+
+// These have been read, and move no vendor.
+const other_travels: [Str] = [
+  "the end would come",
+  "he has come from a distance and will shortly go on a journey",
+  "He went round backward",
+  "It came back pressed",
+]
+
+fn travels_in(told: Str) -> List<Str> {
+  var text = flowed(told)
+  for words in other_travels { text = text.replace(words, "") }
+  travels.filter(words => text.contains(words))
+}
+
+// Whether a tale is about a vendor's pitch, and yet can happen though nobody has moved.
+fn may_lack_its_move(told: tale.Tale) -> Bool {
+  told.effects.any(effect => effect is :moves(_, _))
+    or (told.needs.any(need => need is :beside(_, _) | :at_door(_, _))
+      and (told.cue is not :evening
+        or told.needs.any(need => need is :after(_, _) | :let_to_another(_))))
+}
+
+// This can't understand English, so a new tale of the kind still needs reading.
+test "in a street where nobody moves, no tale has a vendor change his pitch" {
+  landing = Street.new(1).receive(plumb(0, :roadway))
+  travelers = tale.all.filter(told => may_lack_its_move(told)).filter_map(told => {
+    var still = History.new()
+    fell = still.add(Entry { day: 44, event: :landed(landing), causes: [] })
+    id = still.add(Entry { day: 44, event: :turned(told.turn), causes: [fell] })
+    if travels_in(tell(Ledger.new(), still, id, told.turn)).is_empty() { none } else { told.turn }
+  })
+
+  expect travelers == []
+}
+
+// Whether a move led to an entry, or came of it.
+fn has_a_move(book: Book, id: EntryId) -> Bool {
+  entries = book.history.entries
+  entries[id].causes.any(cause => entries[cause].event is :moved(_))
+    or entries.any(later => later.event is :moved(_) and later.causes.has(id))
+}
+
+test "in any book, a tale only has a vendor change his pitch if he did" (seed: Int) {
+  book = read_book(site.Plan { seed, floors: 24 })
+  for id, entry in book.history.entries {
+    if entry.event is :turned(turn)
+        and may_lack_its_move(tale.of(turn))
+        and not has_a_move(book, id) {
+      expect travels_in(book.passages[id].text) == []
+    }
+  }
 }
