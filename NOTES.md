@@ -27,7 +27,8 @@
 12. Asking `--near` changes nothing in the street, nor in any book or plate.
 13. A vendor who makes do always ends nearer to Mrs. Bassi than he was.
 14. A mistyped folder costs neither of the files that were there.
-15. The clerk never credits other rivets with work that none did.
+15. The clerk never tells of a move that wasn't made, nor credits other rivets with work that none
+    did.
 
 ## Other rules
 - The tower has 48 floors unless asked otherwise, and may have from 10 to 102.
@@ -50,7 +51,9 @@
   the road 30.
 - A rivet's "mark" is where it first came down, even if that was the river or a passing truck.
 - If a tale sends a vendor to the pitch that he has, or to Mrs. Bassi's when no free pitch is nearer
-  to hers than his own, he stays put, and no move is written, drawn or counted.
+  to hers than his own, he stays put, and no move is written, drawn or counted. The tale still
+  happens, with the same causes, in words that leave him where he is.
+- A meeting may say that one vendor is "now" next to another, whichever of the two moved.
 - A tale happens at most once in a job, and at most one happens in an evening.
 - Two vendors meet, or a vendor and a shop, only once a move has brought them side by side for three
   days. That's owed to the moves that put them there. Those who start side by side have to be parted

@@ -108,8 +108,11 @@ seeds, in short towers.
 - **The printed words.** Tests read the book back, and match a passage to each entry of the history.
   They check every figure and place in a record, every blank in a tale, which rivets an entry is
   charged to, every citation, each distance from an earlier mark, and each move.
+- **That no tale tells of a move that wasn't made.** Each tale that can happen without its move is
+  screened for words of coming and going. That goes by a list, so a new tale still needs reading.
 - **The audit.** Its totals, survey, standings and second run are worked out afresh, and so are the
-  counts for the clerk's theories.
+  counts for the clerk's theories. What it says of the other rivets is held to what they do in that
+  run, even in jobs where hardly any fall.
 - **Suppositions.** Up to the first real catch the book is the true one, word for word, and each
   catch is noted just where its record would have stood. The difference is worked out afresh from the
   two books, and each count of `--weigh` by catching that rivet.

@@ -182,7 +182,8 @@ test "no sentence of the clerk's seems to hurt anybody" {
 test "the screen sees every sentence of every tale" {
   seen = Set.of(all_sentences())
   for told in tale.all {
-    for sentence in sentences(told.text) + [told.title] { expect seen.has(sentence) }
+    words = sentences(told.text) + sentences(told.text_if_unmoved else "")
+    for sentence in words + [told.title] { expect seen.has(sentence) }
   }
 }
 

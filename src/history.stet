@@ -158,6 +158,12 @@ pub fn History.is_idle(self, id: EntryId) -> Bool {
   not next.causes.has(id)
 }
 
+// Whether a vendor's move led straight to an entry, or came straight of it.
+pub fn History.goes_with_a_move(self, id: EntryId) -> Bool {
+  @entries[id].causes.any(cause => @entries[cause].event is :moved(_))
+    or (not @is_idle(id) and @entries[id + 1].event is :moved(_))
+}
+
 // The landings before this entry that nothing came of.
 pub fn History.idle_landings(self, before: EntryId) -> List<Landing> {
   var idle = List<Landing>()

@@ -157,6 +157,9 @@ pub data Tale {
   effects: List<Effect> = [],
   title: Text,  // a noun phrase, for the audit
   text: Text,   // The clerk's words, with blanks such as <heat> that telling.stet fills in.
+  // His words when no move goes with the tale, if `text` would imply one. The vendor may be on the
+  // spot already, or Mrs. Bassi may have it, so these have to be true of either.
+  text_if_unmoved: Text? = none,
 }
 
 // When several tales could happen at once, the first in this list does.

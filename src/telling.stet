@@ -10,7 +10,9 @@ import ./tale { Turn }
 pub fn tell(ledger: Ledger, history: History, id: EntryId, turn: Turn) -> Text {
   drop = history.rivet_behind(id).drop
   day = history.entries[id].day
-  text = tale.of(turn).text
+  told = tale.of(turn)
+  words = if history.goes_with_a_move(id) { told.text } else { told.text_if_unmoved else told.text }
+  text = words
     .replace("<rivet>", citing.citation(drop, id))
     .replace("<heat>", drop.heat.with_commas())
     .replace("<seconds>", fall.seconds(drop.floor).to_fixed(2))

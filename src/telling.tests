@@ -26,9 +26,20 @@ fn misses_to_date(book: Book, day: Size) -> Text {
   "Throws missed: {forms[0]}, {forms[1]} and {forms[2]}."
 }
 
+// Whether a move led to an entry, or came of it.
+fn has_a_move(book: Book, id: EntryId) -> Bool {
+  entries = book.history.entries
+  entries[id].causes.any(cause => entries[cause].event is :moved(_))
+    or entries.any(later => later.event is :moved(_) and later.causes.has(id))
+}
+
 // What a tale may say, with its blanks filled from the printed record of the rivet that it's about.
 fn fair_tellings(book: Book, id: EntryId, turn: Turn) -> List<Text> {
-  words = flowed(tale.of(turn).text)
+  words = flowed(match tale.of(turn).text_if_unmoved {
+    some(text) if not has_a_move(book, id) => text
+    else => tale.of(turn).text
+  })
+
   if not words.contains("<") { return [words] }
 
   struck = book.history.find(subject(turn)) else panic("the subject has happened")
@@ -123,13 +134,6 @@ test "in a street where nobody moves, no tale has a vendor change his pitch" {
   })
 
   expect travelers == []
-}
-
-// Whether a move led to an entry, or came of it.
-fn has_a_move(book: Book, id: EntryId) -> Bool {
-  entries = book.history.entries
-  entries[id].causes.any(cause => entries[cause].event is :moved(_))
-    or entries.any(later => later.event is :moved(_) and later.causes.has(id))
 }
 
 test "in any book, a tale only has a vendor change his pitch if he did" (seed: Int) {

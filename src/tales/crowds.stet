@@ -31,6 +31,10 @@ pub const tales: List<Tale> = [
       Some of Mr. Gruber's rolls have been going out with the bolt still in. Mr. Janko has never had so
       many bread knives to do, and thinks it simplest to wait at the door.
       """,
+    text_if_unmoved: """
+      Some of Mr. Gruber's rolls have been going out with the bolt still in. Mr. Janko has never had
+      so many bread knives to do, and has not had to stir a step for them.
+      """,
   },
   Tale {
     turn: :parrot_mimics,
@@ -40,6 +44,10 @@ pub const tales: List<Tale> = [
     text: """
       The parrot, having found his vocation, has added "Giddap" and "Whoa" in the voice of Mr. Dooley.
       He has fetched Senator along the curb, and likes to keep him where he can see him.
+      """,
+    text_if_unmoved: """
+      The parrot, having found his vocation, has added "Giddap" and "Whoa" in the voice of
+      Mr. Dooley. Senator is within call as it is, so it has been mostly "Whoa".
       """,
   },
   Tale {
@@ -51,6 +59,11 @@ pub const tales: List<Tale> = [
       Word has got round that Mr. Whitlock can be approached by way of the tender feelings. Applicants
       now wear a buttonhole, and Miss Roy has gone to supply them on the steps.
       """,
+    text_if_unmoved: """
+      Word has got round that Mr. Whitlock can be approached by way of the tender feelings.
+      Applicants now wear a buttonhole, and Miss Roy is able to supply them without shifting a
+      bucket.
+      """,
   },
   Tale {
     turn: :under_the_clock,
@@ -60,6 +73,10 @@ pub const tales: List<Tale> = [
     text: """
       Young men have begun arranging to meet young women under Mr. Abend's clock. As it is now possible
       to prove that they are late, there is an opening there for a florist.
+      """,
+    text_if_unmoved: """
+      Young men have begun arranging to meet young women under Mr. Abend's clock. As it is now
+      possible to prove that they are late, Miss Roy does very well where she is.
       """,
   },
   Tale {
@@ -81,6 +98,10 @@ pub const tales: List<Tale> = [
       The best of the mended lamps is the barber's, and Madame Orsolya has claimed it. She says that she
       had no idea how much detail there was in a hand.
       """,
+    text_if_unmoved: """
+      The best of the mended lamps is the barber's, and it reaches Madame Orsolya where she sits.
+      She says that she had no idea how much detail there was in a hand.
+      """,
   },
   Tale {
     turn: :lost_property,
@@ -90,6 +111,10 @@ pub const tales: List<Tale> = [
     text: """
       There remain two hundred odd socks from the fall of the washing. Mr. Zeller, who understands
       things that people leave behind, is to hold them at the laundry door and arrange matches.
+      """,
+    text_if_unmoved: """
+      There remain two hundred odd socks from the fall of the washing. Mr. Zeller, who understands
+      things that people leave behind, is to hold them among his umbrellas and arrange matches.
       """,
   },
   Tale {
@@ -101,6 +126,10 @@ pub const tales: List<Tale> = [
       Mrs. Odom's old customers, who were used to the soup as it was, have been asking for a piece of
       ice in it. Mr. Dooley is to be in attendance.
       """,
+    text_if_unmoved: """
+      Mrs. Odom's old customers, who were used to the soup as it was, have been asking for a piece
+      of ice in it. Mr. Dooley can oblige them from where he stands.
+      """,
   },
   Tale {
     turn: :rivet_futures,
@@ -110,6 +139,10 @@ pub const tales: List<Tale> = [
     text: """
       Collectors now gather at the pawnshop, and deal in rivets that have not fallen yet. I think
       this unsound. Dot Feeney has gone to cry the closing prices.
+      """,
+    text_if_unmoved: """
+      Collectors now gather at the pawnshop, and deal in rivets that have not fallen yet. I think
+      this unsound. Dot Feeney, who can hear them from her pitch, cries the closing prices.
       """,
   },
 ]

@@ -169,6 +169,11 @@ pub const tales: List<Tale> = [
       With flowers now at his very door, Mr. Whitlock has bought a rose, after asking the price on
       three successive days. He sent it to the laundry with his shirts. It came back pressed.
       """,
+    text_if_unmoved: """
+      Mr. Whitlock has noticed that there are flowers at his very door, and has bought a rose, after
+      asking the price on three successive days. He sent it to the laundry with his shirts. It came
+      back pressed.
+      """,
   },
   Tale {
     turn: :chapel_flowers,

@@ -198,6 +198,11 @@ pub const tales: List<Tale> = [
       Miss Aldine, of the music rooms, who has kept her window shut for nine years on Mr. Lindqvist's
       account, has opened it. She has asked him to come and stand underneath while she takes it down.
       """,
+    text_if_unmoved: """
+      Miss Aldine, of the music rooms, who has kept her window shut for nine years on
+      Mr. Lindqvist's account, has opened it. She has asked him to stay just where he is, and play
+      it again, while she takes it down.
+      """,
   },
   Tale {
     turn: :rivet_rag,
