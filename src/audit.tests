@@ -334,3 +334,9 @@ test "if the winner is owed nothing, there's nothing for other rivets to see to"
   caught = Set.of([4864, 5472, 6124, 6620, 6655, 7084, 11_248])
   expect read_book(Plan { seed: 18, floors: 10, caught }).findings() == "Nothing is lost."
 }
+
+test "a firm's own period ends the sentence" {
+  expect read_book(Plan { seed: 968, floors: 48 })
+    .findings()
+    .contains("the firm of Orsolya & Co. We get")
+}
