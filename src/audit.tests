@@ -1,5 +1,7 @@
 // These tests work out each statement of the closing audit afresh, from the ledger and the history.
 import ./cast { Vendor }
+import ./fixtures { plumb }
+import ./history { Entry }
 import ./plate
 import ./reading { Book, between, each_plan, figures, flowed, read_book }
 import ./site { Plan }
@@ -339,4 +341,29 @@ test "a firm's own period ends the sentence" {
   expect read_book(Plan { seed: 968, floors: 48 })
     .findings()
     .contains("the firm of Orsolya & Co. We get")
+}
+
+fn ends_in_one_period(sentence: Str) -> Bool {
+  sentence.ends_with(".") and not sentence.ends_with("..")
+}
+
+test "whichever tale is owed to a rivet or lost with it, the sentence ends in one period" {
+  var told = History.new()
+  landing = Street.new(1).receive(plumb(0, :roadway))
+  root = told.add(Entry { day: 8, event: :landed(landing), causes: [] })
+  _ = told.add(Entry { day: 8, event: :turned(each(tale.Turn.all)), causes: [root] })
+  expect ends_in_one_period(descent(told, root).join(" "))
+  expect ends_in_one_period(losses_and_gains(told, root, History.new()).join(" "))
+}
+
+// Only the leaders in the audit's totals have more.
+fn check_periods(plan: Plan) {
+  words = read_book(plan).text.words()
+  expect words.filter(word => word.contains("..") and word.trim_chars(".") != "") == []
+}
+
+test "no sentence of the book ends in two periods" { check_periods(each_plan()) }
+
+test "in any book, no sentence ends in two periods" (seed: Int) {
+  check_periods(Plan { seed, floors: 24 })
 }
