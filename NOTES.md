@@ -66,6 +66,7 @@
     moves.", or however many, and any gains are "instead".
   - If it's owed nothing, he says "Nothing is lost.", and any gains are "besides".
   - If no rivet falls in the second run, he leaves out "Other rivets do what they can."
+- No sentence ends in two periods: one that closes on "Co." or "p.m." gets no other.
 - The counts that the clerk gives for his theories are true. What "chance would give" is his own
   rough figure. A review counts the rivets since he framed the theory, and "the one before" the first
   of those is the last that fell before he framed it.

@@ -114,7 +114,9 @@ fn write_verdict(edit page: Page, site: Site) {
   page.lines(standings.first_items(1 + runners_up).flat_map(((id, weight)) => {
     first = if history.is_idle(id) { "nothing" } else { title(history, id + 1) }
     prose.hanging(
-      "{prose.rivet(history.rivet_behind(id).drop.number)}: {weight}, beginning with {first}."
+      prose.sentence(
+        "{prose.rivet(history.rivet_behind(id).drop.number)}: {weight}, beginning with {first}"
+      )
     )
   }))
 
@@ -141,7 +143,8 @@ pub fn descent(history: History, root: EntryId) -> List<Text> {
     parents = entry.causes.filter_map(cause => listed.find(cause)).sorted().map(at => "{at + 1}")
     listed.push(id)
     from = if parents.is_empty() { "" } else { ", from {prose.listed(parents)}" }
-    lines.append(prose.hanging("{listed.size}. {prose.capitalized(title(history, id))}{from}."))
+    item = prose.sentence("{prose.capitalized(title(history, id))}{from}")
+    lines.append(prose.hanging("{listed.size}. {item}"))
   }
 
   if lines.is_empty() { ["  Nothing, but it was the first to do it."] } else { lines }
@@ -186,7 +189,7 @@ fn losses_and_gains(real: History, root: EntryId, other: History) -> List<Text> 
       sentences.push("Other rivets do what they can{but}.")
     }
 
-    sentences.push("We go without {sample(lost)}.")
+    sentences.push(prose.sentence("We go without {sample(lost)}"))
   } else if owed == 0 {
     sentences.push("Nothing is lost.")
     how = "besides"

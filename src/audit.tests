@@ -143,6 +143,8 @@ fn summary(titles: [Text]) -> Text {
   "{titles[..4].join(", ")} and {rest} more"
 }
 
+fn going_without(titles: [Text]) -> Text { "We go without {summary(titles).trim_suffix(".")}." }
+
 test "had the winner been caught, we lose what only the real job has, and gain the reverse" {
   var outcomes = Set<(Bool, Bool)>()
   for plan in reading.plans + rare_plans {
@@ -156,7 +158,7 @@ test "had the winner been caught, we lose what only the real job has, and gain t
     outcomes.add((lost.is_empty(), gained.is_empty()))
     said = between(book.verdict(), "that it was caught. ", "There are ")
     expect said.starts_with("I find that other rivets would have seen to") == lost.is_empty()
-    expect said.contains("We go without {summary(lost)}.") == not lost.is_empty()
+    expect said.contains(going_without(lost)) == not lost.is_empty()
     expect said.contains("We get ") == not gained.is_empty()
     if not gained.is_empty() {
       how = if lost.is_empty() { "besides" } else { "instead" }
@@ -238,7 +240,7 @@ fn Book.fair_finding(self, other: Book) -> Text {
       + "of it as the one that did not wait to be asked."
   }
 
-  loss = "We go without {summary(lost)}."
+  loss = going_without(lost)
   if reading.records(other.text).is_empty() { return loss }
 
   struck = Map.of(@history.landings(), landing => (landing.drop.number, landing.target))

@@ -35,6 +35,11 @@ pub fn capitalized(text: Str) -> Text {
   first.upper_ascii() + text[first.size..]
 }
 
+// Ends a sentence, unless it closes on a word such as "Co." that has its own period.
+pub fn sentence(words: Str) -> Text {
+  if words.ends_with(".") { words } else { "{words}." }
+}
+
 // Joins items as in "a, b and c".
 pub fn listed(items: [Text]) -> Text {
   if items.size <= 1 { return items.join("") }

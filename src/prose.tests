@@ -6,6 +6,7 @@ expect [1, 2, 3, 4, 11, 12, 13, 21, 101, 102].map(n => ordinal(n)).join(" ")
 
 expect counted(1, "foot", "feet") == "one foot" and counted(2, "foot", "feet") == "two feet"
 expect capitalized("the bell") == "The bell" and capitalized("") == ""
+expect sentence("It fell") == "It fell." and sentence("Orsolya & Co.") == "Orsolya & Co."
 expect listed([]) == "" and listed(["a"]) == "a" and listed(["a", "b", "c"]) == "a, b and c"
 expect clock(485) == "8:05 a.m." and clock(720) == "12:00 p.m." and clock(1019) == "4:59 p.m."
 expect wind(0) == "no wind" and wind(4) == "wind W 4 mph" and wind(-4) == "wind E 4 mph"

@@ -31,7 +31,7 @@ pub fn write_closing(edit page: Page, found: Street, left: Street, history: Hist
   page.lines(vendors)
   changed = left.fronts.flat_map(premises => {
     state = latest_description(history, :premises(premises)) else return []
-    prose.hanging("{prose.capitalized(premises.title)}: {state}.")
+    prose.hanging(prose.sentence("{prose.capitalized(premises.title)}: {state}"))
   })
 
   if not changed.is_empty() { page.lines(changed) }
