@@ -1,10 +1,7 @@
 # Notes
 
 ## Open questions
-- What should `--near` show for a rivet that comes down less than four feet from the middle of a
-  keeper's house front? The ticket has him stand there, so in the default job No. 40,387 would be
-  0 ft from "myself". That breaks rule 5, and its record says "Nearest soul 4 ft." For now the rule
-  is kept: he steps clear at the whistle, as he does in the book, and the list shows 4 ft.
+None.
 
 ## Rules that must always hold
 1. The books balance: rivets heated equal rivets driven, rejected and dropped.

@@ -33,6 +33,10 @@ Build it with `stet release -o out/rivets`. Then:
 there, so "the watchman" and "myself" will do. It never shows less than 4 ft, since a keeper who's
 nearer than that steps clear at the whistle.
 
+`--weigh` can disagree with the daybook. A frightened vendor's move is owed to the rivet that
+frightened her, and not to all those that she counted in choosing a pitch. So a rivet of which
+"nothing came" may still lose tales if it's caught.
+
 `--caught` may be repeated. The daybook, the plate, `--rivet`, `--near` and `--weigh` then all tell of
 the supposed job, and its audit has the difference in it. `--weigh` runs the job again for each dropped
 rivet, which takes a few seconds at 102 floors. `--out` and `--plate` go with any of these.
