@@ -11,7 +11,9 @@ None.
    an earlier one, and agrees with its record.
 5. Nobody is ever hurt. It's enough that the surveyed people are four feet from where a rivet first
    comes down, and that no sentence tells of an injury.
-6. No rivet mattered more than the one that the audit names.
+6. No rivet mattered more than the one that the audit names, and no earlier one mattered as much.
+   That goes by how many tales and moves follow from each, directly or through others. One with
+   several rivets behind it counts in full for each.
 7. The same seed, height and named rivets give the same book, in whatever order and however often
    the rivets are named.
 8. Catching a rivet changes nothing that came before it. Up to the first real catch, the book is
@@ -19,20 +21,19 @@ None.
 9. The difference lists all that differs, as described below, and nothing else. Each count of
    `--weigh` is what catching that rivet really loses.
 10. Every rule of the true book holds in a supposed one.
-11. No rivet that `--near` leaves off its list came nearer to that keeper, in whole feet, than one
-    that's on it.
-12. Asking `--near` changes nothing in the street, nor in any book or plate.
-13. A vendor who makes do always ends nearer to Mrs. Bassi than he was.
-14. A mistyped folder costs neither of the files that were there.
-15. The clerk never tells of a move that wasn't made, nor credits other rivets with work that none
+11. `--near` lists the nearest rivet first, and leaves off none that came nearer to that keeper than
+    one that it lists. That goes by the whole feet that it shows, and the earlier wins a tie.
+12. A vendor who's sent to Mrs. Bassi's pitch makes do with a free one only if that's nearer to hers
+    than his own. Otherwise he stays put, as he does if he's sent to the pitch that he has, and no
+    move is written, drawn or counted. The tale that sent him still happens, with the same causes.
+13. A mistyped folder costs neither of the files that were there.
+14. The clerk never tells of a move that wasn't made, nor credits other rivets with work that none
     did.
 
 ## Other rules
 - The tower has 48 floors unless asked otherwise, and may have from 10 to 102.
 - With no seed, it's job 208, in which the chestnut seller's story goes just as the spec tells it.
   The story is owed only in that default job, with nothing supposed.
-- The rivet that "mattered most" has the most entries that follow from it, directly or through other
-  entries. Of two that tie, the earlier wins. `--weigh` gives the other view.
 - The nephew catches the next rivet that he can run to once he's posted, on the evening that the
   stove is lit. In other jobs, a few may fall first. His catch still counts as a drop.
 - He's named best catcher twenty floors after the saucepan, or later if the ledger doesn't yet show
@@ -47,18 +48,14 @@ None.
 - Every distance in the street is a straight line. The curb is 12 feet out from the house fronts, and
   the road 30.
 - A rivet's "mark" is where it first came down, even if that was the river or a passing truck.
-- If a tale sends a vendor to the pitch that he has, or to Mrs. Bassi's when no free pitch is nearer
-  to hers than his own, he stays put, and no move is written, drawn or counted. The tale still
-  happens, with the same causes, in words that leave him where he is.
 - A meeting may say that one vendor is "now" next to another, whichever of the two moved.
 - A tale happens at most once in a job, and at most one happens in an evening.
 - Two vendors meet, or a vendor and a shop, only once a move has brought them side by side for three
   days. That's owed to the moves that put them there. Those who start side by side have to be parted
   first, unless another tale leads to it. Shifting from one side to the other doesn't count.
-- A vendor's move counts as an event in the audit, and an event with several rivets behind it counts
-  in full for each.
-- The audit's second run lists the tales that are lost. If none is, the clerk counts the winner's
-  moves that are lost instead. A move isn't lost if that vendor ever moves to that pitch.
+- The audit's second run catches its winner, as well as any named rivets, and lists the tales that
+  are lost. If none is, the clerk counts the winner's moves that are lost instead. A move isn't lost
+  if that vendor ever moves to that pitch.
   - If the winner is owed only moves, all are lost and no tale is, he says "We go without two
     moves.", or however many, and any gains are "instead".
   - If it's owed nothing, he says "Nothing is lost.", and any gains are "besides".
@@ -76,7 +73,6 @@ None.
 - The clerk notes a real catch where the fall would have been, under its date, with the rivet, the
   time and the catcher. That's no event, and nothing is charged to it. So an evening's tale that
   comes straight after the note names its own rivet.
-- The audit's second run catches its winner as well as the named rivets.
 - THE DIFFERENCE follows "The street" in a supposed audit, and compares that job with the true one.
   It gives each named rivet by number, as "caught after all" or "would not have fallen anyway", and
   both counts of drops. Then it has four lists, and leaves out any that's empty. If all are, "It
@@ -97,4 +93,3 @@ None.
   says under its heading "Nothing fell." Every drop counts, even one in the river or the saucepan.
 - The distance is from the middle of his house front to the rivet's mark, in whole feet, rounded down.
   If that's under four feet he has stepped clear, and the rivet is shown and ranked at four.
-- The nearest comes first. Of two that show the same number of feet, the earlier does.
