@@ -460,3 +460,108 @@ test "a tale whose vendor stays put still happens, and is owed to the same rivet
       """)
   })
 }
+
+test "a rivet that was burnt was never thrown" with scenarios {
+  with_tool(() => {
+    expect run_command("--floors 10 --rivet 87") == printing("""
+      No. 87 was heated for the 1st floor at 10:05 a.m. on Monday 3 October 1927.
+      Never thrown. Rejected, burnt in the forge.
+      """)
+  })
+}
+
+test "a rivet that's caught after all is driven like any other" with scenarios {
+  with_tool(() => {
+    expect run_command("--caught 5979 --rivet 5979") == printing("""
+      No. 5,979 was heated for the 5th floor at 3:31 p.m. on Tuesday 25 October
+      1927. Thrown to Lahache. Caught and driven, and is there now.
+      """)
+  })
+}
+
+test "there's no rivet before the first" with scenarios {
+  with_tool(() => {
+    expect run_command("--rivet 0") == CommandResult {
+      exit_code: 2,
+      stderr: "rivets: --rivet must be 1 to 58416 for this job (see --help)\n",
+    }
+  })
+}
+
+test "a catch is noted between the day's last rivet and its evening" with scenarios {
+  with_tool(() => {
+    printed = run_command("--seed 8 --floors 10 --caught 5774")
+    expect printed.exit_code == 0 and printed.stdout.contains("""
+        She shut the door on it, crossed herself, and sold out in an hour.
+
+        No. 5,774, 4:46 p.m. Caught after all, by Doyle.
+
+        Evening. Mrs. Bassi has chalked a ring round the place where her stove was
+        lit, and means to stay in it. I explained that a rivet is no likelier to
+        fall there than anywhere near it. She heard me out, and sent for her nephew
+        Nico, who is eighteen and has no occupation, to stand by with a saucepan
+        lashed to a broom handle. I carry this to the account of No. 5,485 (1,313
+        degrees).
+
+        Mrs. Bassi now has the pitch by the hoarding.
+
+        This turns out Mr. Zeller, who has gone along to the pawnshop, with great
+        dignity and a loose wheel.
+
+      Tuesday 25 October 1927. Clear, 50°F.
+      """)
+  })
+}
+
+test "the audit may find that other rivets would have seen to all but some moves" with scenarios {
+  with_tool(() => {
+    printed = run_command("--seed 4 --floors 10")
+    expect printed.exit_code == 0 and printed.stdout.contains("""
+      As a check, I have worked the whole job over again on the supposition that it
+      was caught. I find that other rivets would have seen to all of it in time, but
+      for three moves. I prefer to think of it as the one that did not wait to be
+      asked. We get besides a second rivet on the lucky spot, the hole in
+      Mr. Zeller's best umbrella, the tin umbrella, Dot Feeney's lessons in
+      elocution and one thing more, which I cannot picture. Six vendors end up in
+      the wrong place.
+      """)
+  })
+}
+
+test "a job may drop no rivet at all" with scenarios {
+  with_tool(() => {
+    printed = run_command("--seed 9518168 --floors 10")
+    expect printed.exit_code == 0 and printed.stdout.ends_with("""
+      THE RIVET THAT MATTERED MOST
+      ------------------------------------------------------------------------------
+
+      None was dropped. I have put a dash in the third column, like anybody else.
+
+                                                          Every rivet accounted for.
+                                                                      A. Tidd, clerk
+
+      """)
+  })
+}
+
+test "if nothing came of any rivet, none is listed as least to be spared" with scenarios {
+  with_tool(() => {
+    expect run_command("--seed 377437 --floors 10 --weigh") == printing("""
+      THE RIVETS LEAST TO BE SPARED
+      ------------------------------------------------------------------------------
+
+      Any of them could have been spared.
+      """)
+  })
+}
+
+test "a new file that's refused for having two names isn't left behind" with scenarios {
+  with_tool(() => {
+    expect run_command("--floors 10 --plate both --out ./both") == CommandResult {
+      exit_code: 2,
+      stderr: "rivets: the text and the plate would go to the same file (see --help)\n",
+    }
+
+    scenarios.main_host().edit_disk(disk => { expect disk.files.keys() == [] })
+  })
+}
