@@ -173,27 +173,6 @@ test "the clerk has something to say of every rivet, and never makes the same re
   }
 }
 
-test "the audit's totals are the sums of the floors' balances" {
-  text = book(each(0..3), each(10, 48))
-  balances = text.lines().filter(line => line.starts_with("Heated ")).map(line => figures(line))
-  totals = text.lines().filter(line => line.contains(" ....")).map(line => figures(line)[0])
-  [driven, burnt, cold, loose, dropped, unexplained, heated] = totals[..] else panic("seven lines")
-  expect [heated, driven, burnt + cold + loose, dropped]
-    == List.filled_by(4, column => balances.sum(balance => balance[column]))
-  expect unexplained == 0
-}
-
-test "the audit names the head of its own standings, and lists all that it's credited with" {
-  verdict =
-    book(each(0..6)).cut_text("THE RIVET THAT MATTERED MOST").1 else panic("there's a verdict")
-  blocks = verdict.split_text("\n\n").list()
-  standings =
-    blocks[2].lines().filter(line => line.starts_with("  No. ")).map(line => figures(line))
-  expect standings.size == 5 and standings.all(rival => rival[1] <= standings[0][1])
-  expect figures(blocks[3])[0] == standings[0][0]
-  expect blocks[4].lines().count(line => not line.starts_with("   ")) == standings[0][1]
-}
-
 test "no blank is left unfilled" { expect not book(each(0..12)).contains("<") }
 
 test "the seed decides the book" {
@@ -205,6 +184,18 @@ test "every line fits the page" {
   for line in book(each(Int.min_value(), 1, 2), 102).lines() {
     expect line.char_count() <= prose.page_width
   }
+}
+
+// Only the leaders in the audit's totals have more.
+fn check_periods(plan: Plan) {
+  words = read_book(plan).text.words()
+  expect words.filter(word => word.contains("..") and word.trim_chars(".") != "") == []
+}
+
+test "no sentence of the book ends in two periods" { check_periods(each_plan()) }
+
+test "in any book, no sentence ends in two periods" (seed: Int) {
+  check_periods(Plan { seed, floors: 24 })
 }
 
 test "the title says so if the job is a supposition, even if no catch is real" {

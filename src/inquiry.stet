@@ -1,6 +1,6 @@
 // Answers for any one rivet, since the daybook only has room for those that fell.
-import ./audit
 import ./daybook
+import ./descent
 import ./prose { Page }
 import ./site { Site }
 
@@ -38,5 +38,5 @@ fn write_fall(edit page: Page, site: Site, number: Int) {
 
   daybook.write_entry(edit page, site, id + 1)
   page.paragraph("To it we owe:")
-  page.lines(audit.descent(history, id))
+  page.lines(descent.lines(history, id))
 }

@@ -43,7 +43,7 @@ test "the answer for a dropped rivet is the daybook's, with all that followed fr
     heated = "No. {record.number.with_commas()} was heated for the {prose.ordinal(record.floor)} "
       + "floor at {record.clock} on {record.date.cut('.').0}. Thrown to {record.catcher}. Dropped."
     sequel = book.remarks.get(id) else {
-      owed = reading.flowed(audit.descent(book.history, id).join(" "))
+      owed = reading.flowed(descent.lines(book.history, id).join(" "))
       "{book.passages[id + 1].text} To it we owe: {owed}"
     }
 

@@ -149,6 +149,15 @@ pub const plans: List<Plan> = [
 
 pub fn each_plan() -> Plan { plans[each(0..plans.size)] }
 
+// Short jobs that end in the rarer verdicts: a tie, a winner that only prevented things, one that
+// made no difference, and one that prevented nothing.
+pub const rare_plans: List<Plan> = [
+  Plan { seed: 17, floors: 10 },
+  Plan { seed: 4, floors: 10 },
+  Plan { seed: 9, floors: 10 },
+  Plan { seed: 10, floors: 10 },
+]
+
 // Some of a job's drops and some of its other rivets, as these numbers happen to choose them.
 pub fn supposing(real: Site, picks: [u8]) -> Plan {
   drops = real.neighborhood.history.drops()
@@ -163,4 +172,9 @@ pub fn Book.survey(self) -> List<(Text, Text, Text)> {
   between(@text, "ON THE CURB\n", "\n\n")
     .lines()
     .map(row => (flowed(row[..21]), flowed(row[21..40]), flowed(row[40..])))
+}
+
+// The audit's last section.
+pub fn Book.verdict(self) -> Text {
+  flowed(@text.cut_text("THE RIVET THAT MATTERED MOST").1 else panic("there's a verdict"))
 }
