@@ -25,45 +25,66 @@ pub fn paragraph(site: Site, root: EntryId) -> Text {
   sentences.join(" ")
 }
 
+// How the street does without the rivet.
+type Finding =
+  | tales_lost(List<Told>)
+  | nothing_owed
+  | all_moves_lost(Size)          // It's owed only moves, and none of them is made.
+  | seen_to(but_for_moves: Size)  // Other rivets do some of its work, and no tale is lost.
+
+fn finding_of(real: History, root: EntryId, other: History) -> Finding {
+  lost = difference.only_in(real, other)
+  if not lost.is_empty() { return :tales_lost(lost) }
+
+  owed = reckoning.weight(real, root)
+  if owed == 0 { return :nothing_owed }
+
+  unmade = unmade_moves(real, root, other)
+  if unmade == owed { :all_moves_lost(unmade) } else { :seen_to(unmade) }
+}
+
+fn Finding.text(self) -> Text {
+  match self {
+    :tales_lost(tales) => prose.sentence("We go without {sample(tales)}")
+    :nothing_owed => "Nothing is lost."
+    :all_moves_lost(count) => "We go without {prose.counted(count, "move", "moves")}."
+    :seen_to(unmade) => {
+      but = if unmade == 0 { "" } else { ", but for {prose.counted(unmade, "move", "moves")}" }
+      "I find that other rivets would have seen to all of it in time{but}. I prefer to think of it as the one that did not wait to be asked."
+    }
+  }
+}
+
+// How a gain stands to the finding.
+table instead_or_besides(finding: Finding) -> Str {
+  :tales_lost(_) or :all_moves_lost(_) => "instead"
+  :nothing_owed or :seen_to(_)         => "besides"
+}
+
 // The sentences that say how the other history does without a rivet.
 fn losses_and_gains(real: History, root: EntryId, other: History) -> List<Text> {
-  lost = difference.only_in(real, other)
+  finding = finding_of(real, root, other)
   gained = difference.only_in(other, real)
-  owed = reckoning.weight(real, root)
-  unmade = unmade_moves(real, root, other)
-  moves = prose.counted(unmade, "move", "moves")
 
-  var sentences = List<Text>(), how = "instead"
-  if not lost.is_empty() {
-    if not other.landings().is_empty() {
-      but = if strikes_differ(real, other) {
-        ", but they find people standing in other places"
-      } else {
-        ""
-      }
-
-      sentences.push("Other rivets do what they can{but}.")
-    }
-
-    sentences.push(prose.sentence("We go without {sample(lost)}"))
-  } else if owed == 0 {
-    sentences.push("Nothing is lost.")
-    how = "besides"
-  } else if unmade == owed {
-    sentences.push("We go without {moves}.")
-  } else {
-    but = if unmade == 0 { "" } else { ", but for {moves}" }
-    sentences.push(
-      "I find that other rivets would have seen to all of it in time{but}. I prefer to think of it as the one that did not wait to be asked."
-    )
-    how = "besides"
+  var sentences = List<Text>()
+  if finding is :tales_lost(_) and not other.landings().is_empty() {
+    sentences.push(what_other_rivets_do(real, other))
   }
 
+  sentences.push(finding.text())
   if not gained.is_empty() {
-    sentences.push("We get {how} {sample(gained)}, which I cannot picture.")
+    sentences.push("We get {instead_or_besides(finding)} {sample(gained)}, which I cannot picture.")
   }
 
   sentences
+}
+
+fn what_other_rivets_do(real: History, other: History) -> Text {
+  if strikes_differ(real, other) {
+    "Other rivets do what they can, but they find people standing in other places."
+  } else {
+    "Other rivets do what they can."
+  }
 }
 
 // Counts the moves that follow from a rivet, to a pitch that the vendor never moves to without it.
