@@ -11,10 +11,53 @@ import ./street { Street }
 // What the clerk makes of his second run.
 fn Book.findings(self) -> Text { between(@verdict(), "that it was caught. ", " There are ") }
 
+// A book, and the book of the same job with its winner caught too.
+data Runs { real: Book, other: Book }
+
+fn Runs.new(take real: Book) -> Runs {
+  winner = real.record(ranking(real.history)[0]).number
+  plan = real.site.plan
+  other = read_book(Plan { ..plan, caught: plan.caught.union(Set.of([winner])) })
+  expect not reading.records(other.text).any(record => record.number == winner)
+  Runs { real, other }
+}
+
 fn Book.tales(self) -> List<Text> {
   @history.entries.filter_map(entry => {
     :turned(turn) = entry.event else return none
     tale.of(turn).title
+  })
+}
+
+fn Runs.lost(self) -> List<Text> { @real.tales().filter(title => not @other.tales().has(title)) }
+
+fn Runs.gained(self) -> List<Text> { @other.tales().filter(title => not @real.tales().has(title)) }
+
+// The entries that are owed to the winner.
+fn Runs.owed(self) -> List<Entry> {
+  descendants(@real.history, ranking(@real.history)[0]).map(id => @real.history.entries[id])
+}
+
+// Who moved and where to, in order.
+fn arrivals(entries: [Entry]) -> List<(Vendor, street.Lot)> {
+  entries.filter_map(entry => {
+    :moved(move) = entry.event else return none
+    (move.vendor, move.to)
+  })
+}
+
+// How many of the moves that are owed to the winner are never made without it.
+fn Runs.unmade_moves(self) -> Size {
+  made = arrivals(@other.history.entries)
+  arrivals(@owed()).count(arrival => not made.has(arrival))
+}
+
+// How many of the things that are owed to the winner get done without it.
+fn Runs.done_by_others(self) -> Size {
+  @owed().count(entry => match entry.event {
+    :landed(_) => panic("a landing follows from nothing")
+    :moved(move) => arrivals(@other.history.entries).has((move.vendor, move.to))
+    :turned(turn) => @other.history.has(turn)
   })
 }
 
@@ -25,108 +68,12 @@ fn summary(titles: [Text]) -> Text {
   "{titles[..4].join(", ")} and {rest} more"
 }
 
-fn going_without(titles: [Text]) -> Text { "We go without {summary(titles).trim_suffix(".")}." }
+fn Runs.fair_loss_of_tales(self) -> Text {
+  loss = "We go without {summary(@lost()).trim_suffix(".")}."
+  if reading.records(@other.text).is_empty() { return loss }
 
-test "had the winner been caught, we lose what only the real job has, and gain the reverse" {
-  var outcomes = Set<(Bool, Bool)>()
-  for plan in reading.plans + rare_plans {
-    book = read_book(plan)
-    number = book.record(ranking(book.history)[0]).number
-    other = read_book(Plan { ..plan, caught: plan.caught.union(Set.of([number])) })
-    expect not reading.records(other.text).any(record => record.number == number)
-
-    lost = book.tales().filter(title => not other.tales().has(title))
-    gained = other.tales().filter(title => not book.tales().has(title))
-    outcomes.add((lost.is_empty(), gained.is_empty()))
-    said = between(book.verdict(), "that it was caught. ", "There are ")
-    expect said.starts_with("I find that other rivets would have seen to") == lost.is_empty()
-    expect said.contains(going_without(lost)) == not lost.is_empty()
-    expect said.contains("We get ") == not gained.is_empty()
-    if not gained.is_empty() {
-      how = if lost.is_empty() { "besides" } else { "instead" }
-      expect said.contains("We get {how} {summary(gained)}, which")
-    }
-
-    here = book.site.neighborhood.street
-    there = other.site.neighborhood.street
-    displaced = Vendor.all.count(vendor => {
-      here.pitch(vendor) != there.pitch(vendor) or here.tenancy(vendor) != there.tenancy(vendor)
-    })
-
-    expect said.contains(" in the wrong place.") == (displaced > 0)
-    if displaced > 0 {
-      expect said.contains(". {prose.capitalized(prose.in_words(displaced))} vendor")
-    }
-  }
-
-  // The plans have to reach each wording: with and without a loss, and with and without a gain.
-  expect outcomes.size == 4
-}
-
-fn Book.second_run(self) -> Book {
-  winner = @record(ranking(@history)[0]).number
-  read_book(Plan { ..@site.plan, caught: @site.plan.caught.union(Set.of([winner])) })
-}
-
-// Who moved and where to, in order.
-fn arrivals(entries: [history.Entry]) -> List<(Vendor, street.Lot)> {
-  entries.filter_map(entry => if entry.event is :moved(move) {
-    (move.vendor, move.to)
-  } else {
-    none
-  })
-}
-
-// The moves that are owed to the winner, and that the second run never makes.
-fn Book.unmade_moves(self) -> List<(Vendor, street.Lot)> {
-  owed = descendants(@history, ranking(@history)[0]).map(id => @history.entries[id])
-  made = arrivals(@second_run().history.entries)
-  arrivals(owed).filter(arrival => not made.has(arrival))
-}
-
-test "other rivets haven't seen to all of it, if they leave some of its moves unmade" {
-  book = read_book(Plan { seed: 4, floors: 10 })
-  expect not book.unmade_moves().is_empty()
-  expect not book.verdict().contains("would have seen to all of it in time.")
-}
-
-test "other rivets don't find people in other places, if everybody moves just as before" {
-  book = read_book(Plan { seed: 148, floors: 10 })
-  expect arrivals(book.history.entries) == arrivals(book.second_run().history.entries)
-  expect not book.verdict().contains("standing in other places")
-}
-
-// How many of the things that are owed to the winner get done without it.
-fn Book.done_by_others(self, other: Book) -> Size {
-  descendants(@history, ranking(@history)[0]).count(id => match @history.entries[id].event {
-    :landed(_) => panic("a landing follows from nothing")
-    :moved(move) => arrivals(other.history.entries).has((move.vendor, move.to))
-    :turned(turn) => other.history.has(turn)
-  })
-}
-
-// What the clerk should say first of his second run.
-fn Book.fair_finding(self, other: Book) -> Text {
-  lost = @tales().filter(title => not other.tales().has(title))
-  if lost.is_empty() {
-    owed = descendants(@history, ranking(@history)[0])
-    unmade = @unmade_moves().size
-    moves = if unmade == 1 { "one move" } else { "{prose.in_words(unmade)} moves" }
-    if owed.is_empty() { return "Nothing is lost." }
-    if owed.all(id => @history.entries[id].event is :moved(_)) and @done_by_others(other) == 0 {
-      return "We go without {moves}."
-    }
-
-    but = if unmade == 0 { "" } else { ", but for {moves}" }
-    return "I find that other rivets would have seen to all of it in time{but}. I prefer to think "
-      + "of it as the one that did not wait to be asked."
-  }
-
-  loss = going_without(lost)
-  if reading.records(other.text).is_empty() { return loss }
-
-  struck = Map.of(@history.landings(), landing => (landing.drop.number, landing.target))
-  finds_others = other.history.landings().any(landing => {
+  struck = Map.of(@real.history.landings(), landing => (landing.drop.number, landing.target))
+  finds_others = @other.history.landings().any(landing => {
     struck.get(landing.drop.number) is some(target) and target != landing.target
   })
 
@@ -134,40 +81,94 @@ fn Book.fair_finding(self, other: Book) -> Text {
   "Other rivets do what they can{but}. {loss}"
 }
 
-// Holds what's said of the other rivets to what they do in the second run.
-fn check_other_rivets(plan: Plan) {
+// What the clerk should say first of his second run.
+fn Runs.fair_finding(self) -> Text {
+  if not @lost().is_empty() { return @fair_loss_of_tales() }
+  if @owed().is_empty() { return "Nothing is lost." }
+
+  unmade = @unmade_moves()
+  moves = if unmade == 1 { "one move" } else { "{prose.in_words(unmade)} moves" }
+  if @owed().all(entry => entry.event is :moved(_)) and @done_by_others() == 0 {
+    return "We go without {moves}."
+  }
+
+  but = if unmade == 0 { "" } else { ", but for {moves}" }
+  "I find that other rivets would have seen to all of it in time{but}. I prefer to think of it as "
+    + "the one that did not wait to be asked."
+}
+
+// All that he should say of it.
+fn Runs.fair_findings(self) -> Text {
+  var said = @fair_finding()
+  if not @gained().is_empty() {
+    how = if said.contains("We go without") { "instead" } else { "besides" }
+    said.add(" We get {how} {summary(@gained())}, which I cannot picture.")
+  }
+
+  here = @real.site.neighborhood.street
+  there = @other.site.neighborhood.street
+  displaced = Vendor.all.count(vendor => {
+    here.pitch(vendor) != there.pitch(vendor) or here.tenancy(vendor) != there.tenancy(vendor)
+  })
+
+  said + match displaced {
+    0 => ""
+    1 => " One vendor ends up in the wrong place."
+    else => " {prose.capitalized(prose.in_words(displaced))} vendors end up in the wrong place."
+  }
+}
+
+fn Runs.check(self) {
+  said = @real.findings()
+  expect said == @fair_findings()
+
+  // However it's worded, other rivets get no credit for work that none of them did.
+  if said.contains("seen to") { expect @done_by_others() > 0 }
+  if said.lower_ascii().contains("other rivets") { expect @other.site.ledger.total().dropped > 0 }
+}
+
+fn check_drawn(plan: Plan) {
   book = read_book(plan)
-  if book.history.entries.is_empty() { return }  // There's no winner, and so no second run.
 
-  other = book.second_run()
-  said = book.findings()
-
-  // However it's worded, they get no credit for work that none of them did.
-  if said.contains("seen to") { expect book.done_by_others(other) > 0 }
-  if said.lower_ascii().contains("other rivets") { expect other.site.ledger.total().dropped > 0 }
-
-  finding = book.fair_finding(other)
-  expect said.starts_with(finding)
-  rest = said[finding.size..]
-  gains = other.tales().any(title => not book.tales().has(title))
-  how = if said.contains("We go without") { "instead" } else { "besides" }
-  expect rest.starts_with(" We get {how} ") == gains
-  expect gains or rest == "" or (rest.ends_with(" in the wrong place.") and rest.count(".") == 1)
+  // If nothing fell there's no winner, and so no second run.
+  if not book.history.entries.is_empty() { Runs(book).check() }
 }
 
-test "the audit says only what the other rivets do in its second run" {
-  for plan in reading.plans + rare_plans { check_other_rivets(plan) }
+test "the audit says just what's lost, gained and left elsewhere in its second run" {
+  var outcomes = Set<(Bool, Bool)>()
+  for plan in reading.plans + rare_plans {
+    runs = Runs(read_book(plan))
+    runs.check()
+    outcomes.add((runs.lost().is_empty(), runs.gained().is_empty()))
+  }
+
+  // The plans have to be with and without a lost tale, and with and without a gain.
+  expect outcomes.size == 4
 }
 
-test "in any street, the audit says only what the other rivets do" (seed: Int) {
-  check_other_rivets(Plan { seed, floors: 12 })
+test "in any street, the audit says just what happens in its second run" (seed: Int) {
+  check_drawn(Plan { seed, floors: 12 })
 }
 
-test "however few fall, the audit says only what the other rivets do" (seed: Int, spared: [u8; 4]) {
+test "however few fall, the audit says just what happens without one" (seed: Int, spared: [u8; 4]) {
   drops = raise(Plan { seed, floors: 10 }).neighborhood.history.drops()
   falling = spared[..each(1..=4)].filter_map(pick => drops.get(pick % 16)?.number)
   caught = drops.map(drop => drop.number).filter(number => not falling.has(number))
-  check_other_rivets(Plan { seed, floors: 10, caught: Set.of(caught) })
+  check_drawn(Plan { seed, floors: 10, caught: Set.of(caught) })
+}
+
+// The rest try the rarer wordings, one at a time.
+
+test "other rivets haven't seen to all of it, if they leave some of its moves unmade" {
+  runs = Runs(read_book(Plan { seed: 4, floors: 10 }))
+  expect runs.unmade_moves() > 0
+  expect not runs.real.verdict().contains("would have seen to all of it in time.")
+}
+
+test "other rivets don't find people in other places, if everybody moves just as before" {
+  runs = Runs(read_book(Plan { seed: 148, floors: 10 }))
+  expect arrivals(runs.real.history.entries) == arrivals(runs.other.history.entries)
+  expect not runs.real.verdict().contains("standing in other places")
 }
 
 test "if the winner is owed one move and it's lost, other rivets have seen to nothing" {
