@@ -25,30 +25,30 @@ data Options {
   plate: cli.File?,  // also save a drawing of the tower and every fall to this file, as SVG
 }
   where not difference or not caught.is_empty(), "--difference needs --caught",
-    [difference, weigh, rivet is not none, near is not none].count(is_given => is_given) <= 1,
+    questions(rivet, difference, weigh, near).size <= 1,
     "give only one of --difference, --weigh, --rivet and --near"
 
 Options is cli.Cli { near as "--near NAME", out as "-o --out" }
 
+// Which text is wanted.
+type Question = daybook | rivet(Int) | difference | weighing | nearest_to(keeper: Text)
+
+// What's asked for in place of the daybook.
+fn questions(rivet: Int?, difference: Bool, weigh: Bool, near: Text?) -> List<Question> {
+  var asked = List<Question>()
+  if rivet is some(number) { asked.push(:rivet(number)) }
+  if difference { asked.push(:difference) }
+  if weigh { asked.push(:weighing) }
+  if near is some(keeper) { asked.push(:nearest_to(keeper)) }
+  asked
+}
+
+fn Options.question(self) -> Question {
+  questions(@rivet, @difference, @weigh, @near).first() else :daybook
+}
+
 fn main() -> u8 {
-  options = cli.read<Options>("rivets") catch e { return cli.report(e) }
-  plan = site.Plan { seed: options.seed, floors: options.floors, caught: Set.of(options.caught) }
-  finished = site.raise(plan)
-  if options.caught.any(number => finished.ledger.find(number) is none) {
-    return cli.report(never_heated("--caught", finished))
-  }
-
-  text = match options.rivet {
-    none if options.difference => difference.report(finished)
-    none if options.weigh => weighing.report(finished)
-    none if options.near is some(name) =>
-      near_misses.report(finished, cast.kept_by(name) else return cli.report(no_such_keeper()))
-    none => daybook.write(finished)
-    some(number) =>
-      inquiry.about(finished, number) else return cli.report(never_heated("--rivet", finished))
-  }
-
-  deliver(options, finished, text) catch e {
+  run() catch e {
     return match e {
       cli.Error(mistake) => cli.report(mistake)
       io.Error(failure) => io.report(1, "rivets: {failure}")
@@ -56,6 +56,28 @@ fn main() -> u8 {
   }
 
   0
+}
+
+fn run() {
+  options = cli.read<Options>("rivets")
+  plan = site.Plan { seed: options.seed, floors: options.floors, caught: Set.of(options.caught) }
+  finished = site.raise(plan)
+  if options.caught.any(number => finished.ledger.find(number) is none) {
+    fail never_heated("--caught", finished)
+  }
+
+  deliver(options, finished, answer(options.question(), finished))
+}
+
+fn answer(question: Question, finished: site.Site) -> Text {
+  match question {
+    :daybook => daybook.write(finished)
+    :rivet(number) => inquiry.about(finished, number) else fail never_heated("--rivet", finished)
+    :difference => difference.report(finished)
+    :weighing => weighing.report(finished)
+    :nearest_to(keeper) =>
+      near_misses.report(finished, cast.kept_by(keeper) else fail no_such_keeper())
+  }
 }
 
 fn never_heated(option: Literal, finished: site.Site) -> cli.Error {
