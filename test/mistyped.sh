@@ -13,7 +13,8 @@ ln -s new to_new
 ln -s folder to_folder
 ln -s missing/name to_missing
 
-contents() { ls -AlR; cat old file; }
+# A folder's own time is left out, since trying a name makes and removes a temporary file there.
+contents() { ls -AlR | awk '/^d/ { $6 = $7 = $8 = "" } { print }'; cat old file; }
 before=$(contents)
 
 fails_cleanly() {
