@@ -1,6 +1,5 @@
 // The command: raises a tower, and prints or saves the clerk's daybook.
 import cli
-import file_details
 import io
 import system
 import ./cast
@@ -8,7 +7,7 @@ import ./daybook
 import ./difference
 import ./inquiry
 import ./near_misses
-import ./plate
+import ./saving
 import ./site
 import ./weighing
 
@@ -51,6 +50,7 @@ fn main() -> u8 {
   run() catch e {
     return match e {
       cli.Error(mistake) => cli.report(mistake)
+      saving.SameFile(_) => cli.report(same_file())
       io.Error(failure) => io.report(1, "rivets: {failure}")
     }
   }
@@ -66,7 +66,8 @@ fn run() {
     fail never_heated("--caught", finished)
   }
 
-  deliver(options, finished, answer(options.question(), finished))
+  text = answer(options.question(), finished)
+  saving.deliver(text, options.out?.path(), finished, options.plate?.path())
 }
 
 fn answer(question: Question, finished: site.Site) -> Text {
@@ -89,41 +90,6 @@ fn no_such_keeper() -> cli.Error {
   cli.invalid("rivets", "--near must be one of the keepers: {names}")
 }
 
-fn deliver(options: Options, finished: site.Site, text: Str) {
-  if options.plate is some(file) {
-    clash = cli.invalid("rivets", "the text and the plate would go to the same file")
-    if is_text_file(file.path(), options.out) { fail clash }
-
-    // The plate is saved first, so the text's name has to be tried before that.
-    if options.out is some(out) { rehearse_save(out.path()) }
-    io.save_or_print(file.path(), add => add(plate.draw(finished)))
-
-    // Two names for a new file can only be compared once it exists, so it has to be taken back.
-    if is_text_file(file.path(), options.out) {
-      io.remove(file_details.resolve_link(file.path()))
-      fail clash
-    }
-  }
-
-  io.save_or_print(options.out?.path(), add => add(text))
-}
-
-type Abandoned {}
-
-// Begins a save and abandons it, so that it fails as a real one would, but changes nothing.
-fn rehearse_save(path: Path) {
-  // Opening and closing a pipe would tell its reader that the text had ended.
-  if io.stat(path)?.kind == :pipe { return }
-  io.save_or_print(path, _ => fail Abandoned {}) catch Abandoned(_) {}
-}
-
-// Whether this is the file that the text will go to, by --out or by the shell's doing. A folder
-// isn't, since nothing can be saved to it.
-fn is_text_file(path: Path, out: cli.File?) -> Bool {
-  kind = io.stat(path)?.kind
-  if out is some(named) {
-    return kind != :folder and io.is_same_file(path, named.path())
-  }
-
-  kind == :file and io.is_same_file(path, "/dev/stdout")
+fn same_file() -> cli.Error {
+  cli.invalid("rivets", "the text and the plate would go to the same file")
 }
