@@ -17,12 +17,6 @@ pub fn citation(drop: Drop, turn: Int) -> Text {
   "{prose.rivet(drop.number)} ({particular})"
 }
 
-// Whether an entry follows straight on from the one above it, so that its main cause is plain.
-fn is_sequel(history: History, id: EntryId) -> Bool {
-  entry = history.entries[id]
-  entry.causes[0] == id - 1 and history.entries[id - 1].day == entry.day
-}
-
 // The landings that an entry's causes go back to, with its main cause's first.
 fn rivets_to_charge(history: History, id: EntryId) -> List<EntryId> {
   require id < history.entries.size
@@ -47,10 +41,10 @@ fn rivets_to_charge(history: History, id: EntryId) -> List<EntryId> {
   sources
 }
 
-// The sentence that charges an entry to the rivets behind it, unless the page already makes it
-// plain. It doesn't if the note of a catch comes between, which would seem to be the cause.
-pub fn charge(history: History, id: EntryId, account: Str, is_under_note: Bool) -> Text? {
-  is_plain = is_sequel(history, id) and not is_under_note
+// The sentence that charges an entry to the rivets behind it, leaving out those that the page
+// already makes plain: any that the account cites, and its main cause's if that's the entry above.
+pub fn charge(history: History, id: EntryId, above: EntryId?, account: Str) -> Text? {
+  is_plain = history.entries[id].causes[0] == above
   var sources = rivets_to_charge(history, id)
   if is_plain { _ = sources.remove(0) }
   sources.retain(source => not account.contains(citation(history.rivet_behind(source).drop, id)))

@@ -4,12 +4,12 @@ import ./audit
 import ./citing
 import ./fall { Floor }
 import ./gang
-import ./history { EntryId }
-import ./ledger { Tally }
+import ./history { EntryId, History }
+import ./ledger { Rivet, Tally }
 import ./moves
 import ./prose { Page }
 import ./remarks
-import ./site { Site }
+import ./site { Catch, Site }
 import ./street { Landing, Street }
 import ./survey
 import ./tale
@@ -68,52 +68,65 @@ fn write_day(edit page: Page, site: Site, day: Size) {
   entries = site.neighborhood.history.entries
   first = entries.partition_point(entry => entry.day < day)
   end = entries.partition_point(entry => entry.day <= day)
-  catches = site.catches.filter(saved => site.ledger.rivets[saved.number - 1].day == day)
+  catches = site.catches.filter(saved => caught_rivet(site, saved).day == day)
   if first == end and catches.is_empty() { return }
 
   weather = almanac.weather(site.plan.seed, day)
   page.lines(["{prose.full_date(day)}. {prose.capitalized(weather.sky.name)}, {weather.air}°F."])
-  for id in first..=end {
-    for saved in catches {
-      if saved.next_entry == id { page.paragraph(catch_note(site, saved.number), indent: 2) }
-    }
+  for id in first..end {
+    just_before = catches.filter(saved => saved.next_entry == id)
+    write_catches(edit page, site, just_before)
+    above: EntryId? = if id > first and just_before.is_empty() { id - 1 } else { none }
+    write_entry(edit page, site, id, above)
+  }
 
-    if id < end { write_entry(edit page, site, id) }
+  // These came after the day's last entry, or on a day that has none.
+  write_catches(edit page, site, catches.filter(saved => saved.next_entry == end))
+}
+
+fn caught_rivet(site: Site, saved: Catch) -> Rivet {
+  site.ledger.find(saved.number) else panic("a rivet that was caught is in the ledger")
+}
+
+fn write_catches(edit page: Page, site: Site, catches: [Catch]) {
+  for saved in catches {
+    rivet = caught_rivet(site, saved)
+    catcher = rivet.catcher else panic("a rivet that would have fallen was thrown")
+    page.paragraph(
+      "{prose.rivet(saved.number)}, {prose.clock(rivet.minute)} Caught after all, by {catcher.title}.",
+      indent: 2,
+    )
   }
 }
 
-fn catch_note(site: Site, number: Int) -> Text {
-  rivet = site.ledger.rivets[number - 1]
-  catcher = rivet.catcher else panic("a rivet that would have fallen was thrown")
-  "{prose.rivet(number)}, {prose.clock(rivet.minute)} Caught after all, by {catcher.title}."
-}
-
-pub fn write_entry(edit page: Page, site: Site, id: EntryId) {
-  street = site.neighborhood.street
+// `above` is the entry just above this one on the page, unless a date or a catch comes between.
+pub fn write_entry(edit page: Page, site: Site, id: EntryId, above: EntryId? = none) {
   history = site.neighborhood.history
-  account = match history.entries[id].event {
-    :landed(landing) => {
-      page.lines(record(street, landing))
-      if history.is_idle(id) {
-        page.paragraph(remarks.on(history, id, landing, site.plan.seed), indent: 2)
-      }
-
-      return
+  match history.entries[id].event {
+    :landed(landing) => write_landing(edit page, site, id, landing)
+    :moved(move) => {
+      account = moves.describe(site.neighborhood.street, history, id, move)
+      write_account(edit page, history, id, above, account)
     }
-    :moved(move) => moves.describe(street, history, id, move)
-    :turned(turn) => telling.tell(site.ledger, history, id, turn)
+    :turned(turn) => {
+      // Without this, the day's last rivet would seem to be the cause.
+      hour = if tale.of(turn).cue is :evening { "Evening. " } else { "" }
+      account = telling.tell(site.ledger, history, id, turn)
+      write_account(edit page, history, id, above, "{hour}{account}")
+    }
   }
+}
 
-  // Without this, the day's last rivet would seem to be the cause.
-  hour = if history.entries[id].event is :turned(turn) and tale.of(turn).cue is :evening {
-    "Evening. "
-  } else {
-    ""
+fn write_account(edit page: Page, history: History, id: EntryId, above: EntryId?, account: Str) {
+  page.paragraph("{account} {citing.charge(history, id, above, account) else ""}", indent: 2)
+}
+
+fn write_landing(edit page: Page, site: Site, id: EntryId, landing: Landing) {
+  history = site.neighborhood.history
+  page.lines(record(site.neighborhood.street, landing))
+  if history.is_idle(id) {
+    page.paragraph(remarks.on(history, id, landing, site.plan.seed), indent: 2)
   }
-
-  is_under_note = site.catches.any(saved => saved.next_entry == id)
-  charge = citing.charge(history, id, account, is_under_note)
-  page.paragraph("{hour}{account} {charge else ""}", indent: 2)
 }
 
 fn record(street: Street, landing: Landing) -> List<Text> {

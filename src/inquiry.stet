@@ -36,7 +36,7 @@ fn write_fall(edit page: Page, site: Site, number: Int) {
   daybook.write_entry(edit page, site, id)
   if history.is_idle(id) { return }
 
-  daybook.write_entry(edit page, site, id + 1)
+  daybook.write_entry(edit page, site, id + 1, above: id)
   page.paragraph("To it we owe:")
   page.lines(descent.lines(history, id))
 }
