@@ -227,8 +227,20 @@ fn Neighborhood.is_restless(self, vendor: Vendor, day: Size) -> Bool {
   day - @history.entries[move].day >= days_to_settle
 }
 
-// Gives a vendor the pitch that he wants, and turns out whoever has it. If she can't be turned out,
-// he gets as near as he can, and keeps his own pitch if no free one is nearer.
+// Where a vendor goes when he wants a pitch, or none if he stays put. If its holder can't be turned
+// out, he makes do with the nearest free one, but only if that's nearer than his own.
+fn Neighborhood.pitch_to_move_to(self, vendor: Vendor, wanted: Lot) -> Lot? {
+  own = @street.pitch(vendor)
+  if own == wanted { return none }
+  if @street.holder(wanted)?.temper != :rooted { return wanted }
+
+  nearest = @street.nearest_free_pitch(wanted)
+  if own is some(lot) and (lot - wanted).abs() <= (nearest - wanted).abs() { return none }
+  nearest
+}
+
+// Sends a vendor after a pitch. Unless he stays put, it records his move, and then that of anyone
+// whom he turns out.
 fn Neighborhood.move(
   edit self,
   day: Size,
@@ -252,38 +264,14 @@ fn Neighborhood.move(
     }
   }
 
+  to = @pitch_to_move_to(vendor, wanted) else return
   from = @street.pitch(vendor)
-  @street.vacate(vendor)
-  to = if @street.holder(wanted)?.temper == :rooted {
-    nearest = @street.nearest_free_pitch(wanted)
-    if from is some(own) and (own - wanted).abs() <= (nearest - wanted).abs() {
-      own
-    } else {
-      nearest
-    }
-  } else {
-    wanted
-  }
-
-  evicted = @street.holder(to)
-  if evicted is some(holder) { @street.vacate(holder) }
-
-  // allow(slow-guard): the curb has only fifteen pitches
-  @street.place(vendor, to)
-  if from == to { return }
+  turned_out = @street.give_pitch(vendor, to)
 
   move = Move { vendor, from, to, motive: if to == wanted { motive } else { :making_do } }
   id = @history.add(Entry { day, event: :moved(move), causes })
-  if evicted is some(holder) {
-    refuge = Move {
-      vendor: holder,
-      from: to,
-      to: @street.nearest_free_pitch(to),
-      motive: :eviction,
-    }
-
-    // allow(slow-guard): the curb has only fifteen pitches
-    @street.place(holder, refuge.to)
-    _ = @history.add(Entry { day, event: :moved(refuge), causes: [id] })
+  if turned_out is some((holder, refuge)) {
+    eviction = Move { vendor: holder, from: to, to: refuge, motive: :eviction }
+    _ = @history.add(Entry { day, event: :moved(eviction), causes: [id] })
   }
 }

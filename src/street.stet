@@ -108,6 +108,23 @@ pub fn Street.place(edit self, vendor: Vendor, lot: Lot) {
   @curb[lot] = vendor
 }
 
+// Moves a vendor to another pitch. Whoever had it goes to the nearest that's then free, and is
+// returned with that pitch.
+pub fn Street.give_pitch(edit self, vendor: Vendor, lot: Lot) -> (Vendor, Lot)? {
+  @vacate(vendor)
+  evicted = @holder(lot)
+  if evicted is some(holder) { @vacate(holder) }
+
+  // allow(slow-guard): the curb has only fifteen pitches
+  @place(vendor, lot)
+  holder = try evicted
+  refuge = @nearest_free_pitch(lot)
+
+  // allow(slow-guard): the curb has only fifteen pitches
+  @place(holder, refuge)
+  (holder, refuge)
+}
+
 pub fn Street.lot_of(self, premises: Premises) -> Lot {
   @fronts.find(premises) else panic("the survey places all the premises")
 }
