@@ -181,9 +181,9 @@ test "no sentence of the clerk's seems to hurt anybody" {
 
 test "the screen sees every sentence of every tale" {
   seen = Set.of(all_sentences())
-  for told in tale.all {
-    words = sentences(told.text) + sentences(told.text_if_unmoved else "")
-    for sentence in words + [told.title] { expect seen.has(sentence) }
+  for screened in tale.all {
+    words = sentences(screened.text) + sentences(screened.text_if_unmoved else "")
+    for sentence in words + [screened.title] { expect seen.has(sentence) }
   }
 }
 

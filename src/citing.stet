@@ -5,16 +5,23 @@ import ./history { EntryId, History }
 import ./prose
 import ./reckoning
 
-// Names a rivet with one of its particulars. `turn` picks which, so that the clerk doesn't drone.
-pub fn citation(drop: Drop, turn: Int) -> Text {
-  particular = match turn % 4 {
-    0 => "{prose.ordinal(drop.floor)} floor"
-    1 => "{fall.seconds(drop.floor).to_fixed(2)} seconds"
-    2 => "{drop.heat.with_commas()} degrees"
-    else => prose.day_and_month(drop.day)
+// What the clerk mentions of a rivet, besides its number.
+pub type Particular = floor | seconds | heat | date
+
+pub fn citation(drop: Drop, particular: Particular) -> Text {
+  words = match particular {
+    :floor => "{prose.ordinal(drop.floor)} floor"
+    :seconds => "{fall.seconds(drop.floor).to_fixed(2)} seconds"
+    :heat => "{drop.heat.with_commas()} degrees"
+    :date => prose.day_and_month(drop.day)
   }
 
-  "{prose.rivet(drop.number)} ({particular})"
+  "{prose.rivet(drop.number)} ({words})"
+}
+
+// How this entry cites a rivet. Each entry takes the next particular, so the clerk doesn't drone.
+pub fn citation_in(id: EntryId, drop: Drop) -> Text {
+  citation(drop, Particular.all[id % Particular.all.size])
 }
 
 // The landings that an entry's causes go back to, with its main cause's first.
@@ -47,10 +54,10 @@ pub fn charge(history: History, id: EntryId, above: EntryId?, account: Str) -> T
   is_plain = history.entries[id].causes[0] == above
   var sources = rivets_to_charge(history, id)
   if is_plain { _ = sources.remove(0) }
-  sources.retain(source => not account.contains(citation(history.rivet_behind(source).drop, id)))
+  sources.retain(source => not account.contains(citation_in(id, history.rivet_behind(source).drop)))
   if sources.is_empty() { return none }
 
-  rivets = prose.listed(sources.map(source => citation(history.rivet_behind(source).drop, id)))
+  rivets = prose.listed(sources.map(source => citation_in(id, history.rivet_behind(source).drop)))
   is_shared = is_plain or account.contains("No. ")
   openings: [Str; 3] = if is_shared {
     ["Charged in part to", "Some of this is owing to", "See also"]

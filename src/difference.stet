@@ -8,7 +8,7 @@ import ./street { Street }
 import ./survey
 import ./tale { Turn }
 
-const least_shift = 7  // calendar days
+const least_change = 7  // calendar days
 
 pub const title = "The difference"
 
@@ -28,17 +28,17 @@ pub fn only_in(one: History, other: History) -> List<Told> {
 }
 
 // A tale that happens this many calendar days later than it really did, or sooner if it's negative.
-data Shift { turn: Turn, days: Int }
+data DateChange { turn: Turn, days: Int }
 
 // The tales that move by a week or more, in the supposed job's order.
-fn shifts(real: History, supposed: History) -> List<Shift> {
-  claim every shift in result {
-    real.ever_tells(shift.turn) and supposed.ever_tells(shift.turn) and shift.days.abs() >= 7
+fn date_changes(real: History, supposed: History) -> List<DateChange> {
+  claim every change in result {
+    real.ever_tells(change.turn) and supposed.ever_tells(change.turn) and change.days.abs() >= 7
   }
 
   supposed.tales().filter_map(told => {
     days = almanac.days_between(real.entries[try real.find(told.turn)].day, told.day)
-    if days.abs() >= least_shift { Shift { turn: told.turn, days } } else { none }
+    if days.abs() >= least_change { DateChange { turn: told.turn, days } } else { none }
   })
 }
 
@@ -79,7 +79,7 @@ pub fn write(edit page: Page, supposed: Site) {
   lists: [(Str, List<Text>); 4] = [
     ("We go without:", only_in(was.history, now.history).map(told => dated(told))),
     ("We gain:", only_in(now.history, was.history).map(told => dated(told))),
-    ("Sooner or later:", shifts(was.history, now.history).map(shift => shift.text())),
+    ("Sooner or later:", date_changes(was.history, now.history).map(change => change.text())),
     (
       "Left elsewhere:",
       displaced(was.street, now.street).map(vendor => elsewhere(vendor, was.street, now.street)),
@@ -98,7 +98,7 @@ pub fn write(edit page: Page, supposed: Site) {
 
 fn dated(told: Told) -> Text { "{tale.of(told.turn).title}, {prose.short_date(told.day)}." }
 
-fn Shift.text(self) -> Text {
+fn DateChange.text(self) -> Text {
   "{tale.of(@turn).title}, {@days.abs()} days {if @days < 0 { "sooner" } else { "later" }}."
 }
 

@@ -39,7 +39,7 @@ fn listing(heading: Str, items: [Text]) -> Text {
 
 fn missing_from(other: Book, book: Book) -> List<Text> {
   book.dated_tales()
-    .filter(((name, _)) => not other.dated_tales().any(told => told.0 == name))
+    .filter(((name, _)) => not other.dated_tales().any(((its_name, _)) => its_name == name))
     .map(((name, date)) => "{name}, {date}")
 }
 

@@ -152,16 +152,20 @@ pub fn History.letting_of(self, premises: Premises) -> EntryId? {
   id
 }
 
-// Whether nothing at all came of an entry. What follows from a landing comes straight after it.
-pub fn History.is_idle(self, id: EntryId) -> Bool {
-  next = @entries.get(id + 1) else return true
-  not next.causes.has(id)
+// The next entry, if it came of this one. That's where the first thing to come of a landing is
+// written, and the move that a tale brings about.
+pub fn History.first_consequence(self, id: EntryId) -> EntryId? {
+  next = try @entries.get(id + 1)
+  if next.causes.has(id) { id + 1 } else { none }
 }
+
+// Whether nothing came straight of an entry. If it's a landing, then nothing ever does.
+pub fn History.is_idle(self, id: EntryId) -> Bool { @first_consequence(id) is none }
 
 // Whether a vendor's move led straight to an entry, or came straight of it.
 pub fn History.goes_with_a_move(self, id: EntryId) -> Bool {
   @entries[id].causes.any(cause => @entries[cause].event is :moved(_))
-    or (not @is_idle(id) and @entries[id + 1].event is :moved(_))
+    or (@first_consequence(id) is some(next) and @entries[next].event is :moved(_))
 }
 
 // The landings before this entry that nothing came of.

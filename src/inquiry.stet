@@ -34,9 +34,9 @@ fn write_fall(edit page: Page, site: Site, number: Int) {
     entry => entry.event is :landed(landing) and landing.drop.number == number
   ) else panic("every dropped rivet is followed down")
   daybook.write_entry(edit page, site, id)
-  if history.is_idle(id) { return }
 
-  daybook.write_entry(edit page, site, id + 1, above: id)
+  first = history.first_consequence(id) else return
+  daybook.write_entry(edit page, site, first, above: id)
   page.paragraph("To it we owe:")
   page.lines(descent.lines(history, id))
 }

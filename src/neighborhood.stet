@@ -90,8 +90,9 @@ fn Neighborhood.meet(self, need: Need, now: Circumstances) -> List<EntryId>? {
     }
     :unless(turn) => provided(not @history.has(turn))
     :let_to_another(premises) => [try @history.letting_of(premises)]
-    :beside(one, other) => @near(one, try @street.pitch(other), now.day, neighbor: other)
-    :at_door(vendor, premises) => @near(vendor, @street.lot_of(premises), now.day)
+    :beside(one, other) =>
+      @brought_together(one, try @street.pitch(other), now.day, neighbor: other)
+    :at_door(vendor, premises) => @brought_together(vendor, @street.lot_of(premises), now.day)
     :dry => provided(not now.weather.is_wet())
     :frost => provided(now.weather.is_freezing())
     :springtime => provided(almanac.date(now.day).month is 4..=5)
@@ -100,10 +101,11 @@ fn Neighborhood.meet(self, need: Need, now: Circumstances) -> List<EntryId>? {
   }
 }
 
-// Whether a vendor has stood long enough to be noticed within a lot of this one, or of the neighbor
-// who now has it, and the moves that brought them together. There are none if they've never been
-// apart.
-fn Neighborhood.near(
+// The moves that brought a vendor to this lot, or next door to it. If the lot is a neighbor's
+// pitch, that neighbor's moves count too.
+// - It's none if they're apart, or came together too lately to be noticed.
+// - It's empty if they've never been apart.
+fn Neighborhood.brought_together(
   self,
   vendor: Vendor,
   lot: Lot,

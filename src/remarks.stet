@@ -39,7 +39,7 @@ fn comparison(history: History, id: EntryId, landing: Landing) -> Text {
     "I have left a space, in case.",
   ]
 
-  "{distance} {citing.citation(nearest.drop, id)}. {sighs[id % sighs.size]}"
+  "{distance} {citing.citation_in(id, nearest.drop)}. {sighs[id % sighs.size]}"
 }
 
 fn remarks(target: Target) -> List<Text> {

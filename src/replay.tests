@@ -19,7 +19,7 @@ data Scene {
   tenants: Map<Vendor, Premises> = Map(),
   last_moves: Map<Vendor, EntryId> = Map(),
   lettings: Map<Premises, EntryId> = Map(),
-  told: Map<Turn, EntryId> = Map(),
+  tales: Map<Turn, EntryId> = Map(),
   // the moves that last brought a need's two together
   gatherings: Map<Need, List<EntryId>> = Map(),
 }
@@ -43,7 +43,7 @@ fn Scene.play(edit self, entry: Entry) {
       }
     }
     :turned(turn) => {
-      @told[turn] = id
+      @tales[turn] = id
       for effect in tale.of(turn).effects {
         :takes(vendor, premises) = effect else continue
         _ = @pitches.swap_remove(vendor)
@@ -75,7 +75,7 @@ fn Scene.target(self, drop: Drop) -> Target {
   east = drop.east()
   if east < -187 { return :river }
   if east > 187 { return :railway }
-  if @told.has(:lucky_spot) and not @told.has(:saucepan) {
+  if @tales.has(:lucky_spot) and not @tales.has(:saucepan) {
     seconds = F64(drop.throw) / 40.0 + F64(drop.lodged) + fall.seconds(drop.floor)
     if taped(mark(drop), (east_of(@pitches[:chestnuts]), 12)) <= 24.0 * seconds { return :saucepan }
   }
@@ -138,8 +138,8 @@ fn Scene.last_moves_for(self, need: Need) -> List<EntryId> {
 fn Scene.thanks(self, need: Need, day: Size, heat: Int?) -> List<EntryId>? {
   weather = almanac.weather(@site.plan.seed, day)
   (is_met, causes): (Bool, List<EntryId>) = match need {
-    :after(turn, days) => (day >= @past[try @told.get(turn)].day + days, [@told[turn]])
-    :unless(turn) => (not @told.has(turn), [])
+    :after(turn, days) => (day >= @past[try @tales.get(turn)].day + days, [@tales[turn]])
+    :unless(turn) => (not @tales.has(turn), [])
     :let_to_another(premises) => (true, [try @lettings.get(premises)])
     :beside(_, _) | :at_door(_, _) => {
       moves = @gatherings.get(need) else []
@@ -167,7 +167,7 @@ fn Scene.can_carry_out(self, effect: tale.Effect) -> Bool {
 // The entry for the first tale that's due on this cue, if any is.
 fn Scene.due(self, cue: tale.Cue, day: Size, heat: Int?, struck_by: [EntryId]) -> Entry? {
   for candidate in tale.all {
-    if candidate.cue != cue or @told.has(candidate.turn) { continue }
+    if candidate.cue != cue or @tales.has(candidate.turn) { continue }
     if not candidate.effects.all(effect => @can_carry_out(effect)) { continue }
     if not candidate.needs.all(need => @thanks(need, day, heat) is not none) { continue }
     var causes = copy struck_by
@@ -307,7 +307,7 @@ fn Scene.moves_for_tale(self, turn: Turn) -> List<Entry> {
       :outside(premises) => @lot_of(premises)
       :next_to(neighbor) => (@pitches[neighbor] - 1).abs()
       :where_it_fell(strike) => {
-        :landed(landing) = @past[@told[strike] - 1].event else panic("a strike follows its rivet")
+        :landed(landing) = @past[@tales[strike] - 1].event else panic("a strike follows its rivet")
         (landing.drop.east() + 187) / 25
       }
     }

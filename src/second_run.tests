@@ -213,10 +213,10 @@ fn ends_in_one_period(sentence: Str) -> Bool {
 }
 
 test "whichever tale is owed to a rivet or lost with it, the sentence ends in one period" {
-  var told = History.new()
+  var real = History.new()
   landing = Street.new(1).receive(plumb(0, :roadway))
-  root = told.add(Entry { day: 8, event: :landed(landing), causes: [] })
-  _ = told.add(Entry { day: 8, event: :turned(each(tale.Turn.all)), causes: [root] })
-  expect ends_in_one_period(descent.lines(told, root).join(" "))
-  expect ends_in_one_period(losses_and_gains(told, root, History.new()).join(" "))
+  root = real.add(Entry { day: 8, event: :landed(landing), causes: [] })
+  _ = real.add(Entry { day: 8, event: :turned(each(tale.Turn.all)), causes: [root] })
+  expect ends_in_one_period(descent.lines(real, root).join(" "))
+  expect ends_in_one_period(losses_and_gains(real, root, History.new()).join(" "))
 }

@@ -8,6 +8,7 @@ import ./tales/shops
 import ./tales/meetings
 import ./tales/crowds
 
+// Which tale. Each is a turn of events in the street.
 pub type Turn =
   // tales/chestnuts.stet
   | stove_lit
@@ -160,6 +161,10 @@ pub data Tale {
   // His words when no move goes with the tale, if `text` would imply one. The vendor may be on the
   // spot already, or Mrs. Bassi may have it, so these have to be true of either.
   text_if_unmoved: Text? = none,
+}
+
+pub fn Tale.wording(self, has_move: Bool) -> Str {
+  if has_move { @text } else { @text_if_unmoved else @text }
 }
 
 // When several tales could happen at once, the first in this list does.

@@ -10,10 +10,9 @@ import ./tale { Turn }
 pub fn tell(ledger: Ledger, history: History, id: EntryId, turn: Turn) -> Text {
   drop = history.rivet_behind(id).drop
   day = history.entries[id].day
-  told = tale.of(turn)
-  words = if history.goes_with_a_move(id) { told.text } else { told.text_if_unmoved else told.text }
-  text = words
-    .replace("<rivet>", citing.citation(drop, id))
+  text = tale.of(turn)
+    .wording(has_move: history.goes_with_a_move(id))
+    .replace("<rivet>", citing.citation_in(id, drop))
     .replace("<heat>", drop.heat.with_commas())
     .replace("<seconds>", fall.seconds(drop.floor).to_fixed(2))
     .replace("<floors>", prose.in_words(almanac.floor_on(day) - drop.floor))

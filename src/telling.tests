@@ -61,8 +61,8 @@ test "a tale's blanks are filled from the record of the rivet that it's about" {
     for id, entry in book.history.entries {
       :turned(turn) = entry.event else continue
       hour = if tale.of(turn).cue is :evening { "Evening. " } else { "" }
-      told = book.passages[id].text
-      expect fair_tellings(book, id, turn).any(telling => told.starts_with(hour + telling))
+      passage = book.passages[id].text
+      expect fair_tellings(book, id, turn).any(telling => passage.starts_with(hour + telling))
       untold.retain(other => other != turn)
     }
   }
@@ -109,28 +109,32 @@ const other_travels: [Str] = [
   "It came back pressed",
 ]
 
-fn travels_in(told: Str) -> List<Str> {
-  var text = flowed(told)
+fn travels_in(passage: Str) -> List<Str> {
+  var text = flowed(passage)
   for words in other_travels { text = text.replace(words, "") }
   travels.filter(words => text.contains(words))
 }
 
 // Whether a tale is about a vendor's pitch, and yet can happen though nobody has moved.
-fn may_lack_its_move(told: tale.Tale) -> Bool {
-  told.effects.any(effect => effect is :moves(_, _))
-    or (told.needs.any(need => need is :beside(_, _) | :at_door(_, _))
-      and (told.cue is not :evening
-        or told.needs.any(need => need is :after(_, _) | :let_to_another(_))))
+fn may_lack_its_move(candidate: tale.Tale) -> Bool {
+  candidate.effects.any(effect => effect is :moves(_, _))
+    or (candidate.needs.any(need => need is :beside(_, _) | :at_door(_, _))
+      and (candidate.cue is not :evening
+        or candidate.needs.any(need => need is :after(_, _) | :let_to_another(_))))
 }
 
 // This can't understand English, so a new tale of the kind still needs reading.
 test "in a street where nobody moves, no tale has a vendor change his pitch" {
   landing = Street.new(1).receive(plumb(0, :roadway))
-  travelers = tale.all.filter(told => may_lack_its_move(told)).filter_map(told => {
+  travelers = tale.all.filter(candidate => may_lack_its_move(candidate)).filter_map(candidate => {
     var still = History.new()
     fell = still.add(Entry { day: 44, event: :landed(landing), causes: [] })
-    id = still.add(Entry { day: 44, event: :turned(told.turn), causes: [fell] })
-    if travels_in(tell(Ledger.new(), still, id, told.turn)).is_empty() { none } else { told.turn }
+    id = still.add(Entry { day: 44, event: :turned(candidate.turn), causes: [fell] })
+    if travels_in(tell(Ledger.new(), still, id, candidate.turn)).is_empty() {
+      none
+    } else {
+      candidate.turn
+    }
   })
 
   expect travelers == []

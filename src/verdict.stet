@@ -21,7 +21,7 @@ pub fn write(edit page: Page, site: Site) {
   )
   standings = reckoning.standings(history)
   page.lines(standings.first_items(1 + runners_up).flat_map(((id, weight)) => {
-    first = if history.is_idle(id) { "nothing" } else { descent.title(history, id + 1) }
+    first = history.first_consequence(id).map(next => descent.title(history, next)) else "nothing"
     prose.hanging(
       prose.sentence(
         "{prose.rivet(history.rivet_behind(id).drop.number)}: {weight}, beginning with {first}"
@@ -32,7 +32,7 @@ pub fn write(edit page: Page, site: Site) {
   drop = history.rivet_behind(winner).drop
   on_a_tie = if standings.get(1)?.1 == standings[0].1 { ", by seniority," } else { "" }
   page.paragraph(
-    "The rivet that mattered most is therefore{on_a_tie} {citing.citation(drop, 0)}, which {drop.catcher.title} "
+    "The rivet that mattered most is therefore{on_a_tie} {citing.citation(drop, :floor)}, which {drop.catcher.title} "
       + "missed at {prose.clock(drop.minute)} on {prose.full_date(drop.day)}. Its working life was "
       + "{fall.seconds(drop.floor).to_fixed(2)} seconds. To it we owe:"
   )
