@@ -1,5 +1,6 @@
 // These tests work out the closing audit's totals afresh, from the ledger and the printed records.
 import ./cast { Vendor }
+import ./fixtures
 import ./plate
 import ./reading { between, each_plan, figures, flowed, read_book }
 import ./site { Plan }
@@ -54,9 +55,8 @@ test "the nearest miss is the nearest in the records" {
     .contains("hurt: none. No rivet came nearer to anybody than {prose.in_words(nearest)} feet.")
 }
 
-// Only about one seed in tens of millions gives this job.
 test "if no rivet is dropped, the street is unchanged and the audit names none" {
-  book = read_book(Plan { seed: 9_518_168, floors: 10 })
+  book = read_book(fixtures.none_dropped)
   expect book.site.ledger.total().dropped == 0
   expect book.text.contains("\nPersons hurt: none.\n") and not book.text.contains("THEORIES")
   expect flowed(book.text).count("No change.") == Vendor.all.size

@@ -1,11 +1,11 @@
 import ./ledger { Fate }
-import ./reading { each_plan, read_book }
+import ./reading { each_plan, flowed, read_book }
 import ./site { Plan, raise }
 
 fn job() -> Site { raise(Plan { seed: 1, floors: 12 }) }
 
 fn answer(site: Site, number: Int) -> Text {
-  (about(site, number) else panic("that rivet was heated")).words().list().join(" ")
+  flowed(about(site, number) else panic("that rivet was heated"))
 }
 
 fn first_with(site: Site, fate: Fate) -> Int {
@@ -43,7 +43,7 @@ test "the answer for a dropped rivet is the daybook's, with all that followed fr
     heated = "No. {record.number.with_commas()} was heated for the {prose.ordinal(record.floor)} "
       + "floor at {record.clock} on {record.date.cut('.').0}. Thrown to {record.catcher}. Dropped."
     sequel = book.remarks.get(id) else {
-      owed = reading.flowed(descent.lines(book.history, id).join(" "))
+      owed = flowed(descent.lines(book.history, id).join(" "))
       "{book.passages[id + 1].text} To it we owe: {owed}"
     }
 

@@ -1,17 +1,25 @@
 // These tests run the real main on a simulated machine.
 import server/scenarios { CommandResult, read_file, run_command, write_file }
+import ./fixtures { all_idle, job_308_dropping, none_dropped }
 import ./plate
+import ./reading { flowed }
 
 fn with_tool(scene: fn()) { scenarios.run(main, autostart: false, scene) }
 
 // A run that succeeds, and prints these lines.
 fn printing(lines: Str) -> CommandResult { CommandResult { stdout: "{lines}\n" } }
 
+// The options that ask for this job.
+fn options_for(plan: site.Plan) -> Text {
+  caught = plan.caught.keys().map(number => " --caught {number}").join("")
+  "--seed {plan.seed} --floors {plan.floors}{caught}"
+}
+
 // The daybook.
 
 test "the default job tells the spec's story, in the spec's order" with scenarios {
   with_tool(() => {
-    book = run_command("").stdout.words().list().join(" ")
+    book = flowed(run_command("").stdout)
     after_stove = book.cut_text("The stove drew at once.").1 else panic("the stove is lit")
     (to_saucepan, some(rest)) =
       after_stove.cut_text("it went into the saucepan") else panic("he catches one")
@@ -82,7 +90,7 @@ test "the audit may find that other rivets would have seen to all but some moves
 
 test "a job may drop no rivet at all" with scenarios {
   with_tool(() => {
-    printed = run_command("--seed 9518168 --floors 10")
+    printed = run_command(options_for(none_dropped))
     expect printed.exit_code == 0 and printed.stdout.ends_with("""
       THE RIVET THAT MATTERED MOST
       ------------------------------------------------------------------------------
@@ -369,7 +377,7 @@ test "the supposed job's drops are weighed against the supposed job" with scenar
 
 test "if nothing came of any rivet, none is listed as least to be spared" with scenarios {
   with_tool(() => {
-    expect run_command("--seed 377437 --floors 10 --weigh") == printing("""
+    expect run_command("{options_for(all_idle)} --weigh") == printing("""
       THE RIVETS LEAST TO BE SPARED
       ------------------------------------------------------------------------------
 
@@ -434,21 +442,20 @@ test "the nearest misses tell of the supposed job" with scenarios {
 
 test "if fewer than three fell, those that did are listed" with scenarios {
   with_tool(() => {
-    caught = [4300, 5224, 5615, 11_458].map(number => "--caught {number}").join(" ")
-    expect run_command("--seed 308 --floors 10 {caught} --near myself") == printing("""
-      NEAREST TO MYSELF
-      ------------------------------------------------------------------------------
+    expect run_command("{options_for(job_308_dropping([5097, 7169]))} --near myself")
+      == printing("""
+        NEAREST TO MYSELF
+        ------------------------------------------------------------------------------
 
-        No. 5,097, 22 October 1927: 13 ft.
-        No. 7,169, 29 October 1927: 76 ft.
-      """)
+          No. 5,097, 22 October 1927: 13 ft.
+          No. 7,169, 29 October 1927: 76 ft.
+        """)
   })
 }
 
 test "if none fell, the list of nearest misses says so" with scenarios {
   with_tool(() => {
-    caught = [4300, 5097, 5224, 5615, 7169, 11_458].map(number => "--caught {number}").join(" ")
-    expect run_command("--seed 308 --floors 10 {caught} --near 'Mrs. Odom'") == printing("""
+    expect run_command("{options_for(job_308_dropping([]))} --near 'Mrs. Odom'") == printing("""
       NEAREST TO MRS. ODOM
       ------------------------------------------------------------------------------
 

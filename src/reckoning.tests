@@ -1,22 +1,5 @@
-import ./fixtures { plumb }
-import ./history { Entry }
+import ./fixtures { history_of }
 import ./site
-import ./street { Street }
-
-// A history with these causes for its entries. An entry with none is a landing.
-fn history_of(all_causes: [List<EntryId>]) -> History {
-  landing = Street.new(1).receive(plumb(0, :roadway))
-  var history = History.new()
-  for causes in all_causes {
-    _ = history.add(Entry {
-      day: 8,
-      event: if causes.is_empty() { :landed(landing) } else { :turned(:ducks) },
-      causes,
-    })
-  }
-
-  history
-}
 
 test "an entry that follows by two routes counts once, and counts for each rivet behind it" {
   history = history_of([[], [0], [], [1], [1, 2], [3, 4]])

@@ -1,5 +1,6 @@
 // Replays a job's history on a plain model of the street, and asks of each entry whether the street
-// as it then stood could have led to it. Nothing here calls neighborhood.stet's rules.
+// as it then stood could have led to it. It repeats neighborhood.stet's rules on purpose, and
+// mustn't call them, or one slip would change both.
 import ./almanac
 import ./cast { Premises, Target, Vendor }
 import ./fall

@@ -1,12 +1,12 @@
 // These tests run the job again for themselves, and hold the clerk to what happens in it.
 import ./cast { Vendor }
 import ./descent
-import ./fixtures { plumb }
+import ./fixtures { history_of, job_308_dropping }
 import ./history { Entry }
 import ./reading { Book, between, rare_plans, read_book }
 import ./recount { descendants, ranking }
 import ./site { Plan }
-import ./street { Street }
+import ./street
 
 // What the clerk makes of his second run.
 fn Book.findings(self) -> Text { between(@verdict(), "that it was caught. ", " There are ") }
@@ -176,8 +176,7 @@ test "if the winner is owed one move and it's lost, other rivets have seen to no
     .findings()
     .starts_with("We go without one move. We get instead Senator's waltz,")
 
-  caught = Set.of([4300, 5097, 5615, 7169, 11_458])
-  expect read_book(Plan { seed: 308, floors: 10, caught }).findings()
+  expect read_book(job_308_dropping([5224])).findings()
     == "We go without one move. One vendor ends up in the wrong place."
 }
 
@@ -191,8 +190,7 @@ test "if the winner is owed only moves and all are lost, the clerk counts them" 
 }
 
 test "if no other rivet falls, none does what it can" {
-  caught = Set.of([4300, 5224, 5615, 7169, 11_458])
-  expect read_book(Plan { seed: 308, floors: 10, caught }).findings()
+  expect read_book(job_308_dropping([5097])).findings()
     == "We go without the lighting of Mrs. Bassi's stove, the lucky spot and the trade in lucky "
       + "chestnuts. One vendor ends up in the wrong place."
 }
@@ -213,10 +211,7 @@ fn ends_in_one_period(sentence: Str) -> Bool {
 }
 
 test "whichever tale is owed to a rivet or lost with it, the sentence ends in one period" {
-  var real = History.new()
-  landing = Street.new(1).receive(plumb(0, :roadway))
-  root = real.add(Entry { day: 8, event: :landed(landing), causes: [] })
-  _ = real.add(Entry { day: 8, event: :turned(each(tale.Turn.all)), causes: [root] })
-  expect ends_in_one_period(descent.lines(real, root).join(" "))
-  expect ends_in_one_period(losses_and_gains(real, root, History.new()).join(" "))
+  real = history_of([[], [0]], each(tale.Turn.all))
+  expect ends_in_one_period(descent.lines(real, 0).join(" "))
+  expect ends_in_one_period(losses_and_gains(real, 0, History.new()).join(" "))
 }

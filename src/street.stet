@@ -150,6 +150,10 @@ fn Street.roaming_cart(self, minute: Size) -> Spot? {
 }
 
 // Where a vendor is at this minute: indoors, at a pitch, or wheeling her cart.
+//
+// This and `doorstep` repeat the figures of `across` and `roaming_cart` on purpose. They're what
+// the claims hold the code to, so if they called it, one slip would change both and still be
+// proved.
 pub spec fn Street.stand(self, vendor: Vendor, minute: Size) -> Spot? {
   if @tenancy(vendor) is some(premises) { return @doorstep(premises) }
   if @pitch(vendor) is some(lot) { return Spot { east: center(lot), across: 12 } }
@@ -160,6 +164,7 @@ pub spec fn Street.stand(self, vendor: Vendor, minute: Size) -> Spot? {
   }
 }
 
+// The middle of a house front. Its bare figure is on purpose, as in `stand`.
 spec fn Street.doorstep(self, premises: Premises) -> Spot? {
   Spot { east: center(try Lot.of(try @fronts.find(premises))), across: 0 }
 }

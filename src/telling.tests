@@ -1,8 +1,6 @@
-import ./fixtures { plumb }
-import ./history { Entry }
+import ./fixtures { history_of }
 import ./reading { Book, flowed, read_book }
 import ./site
-import ./street { Street }
 
 // The tale in which the rivet fell that another tale's words are about.
 table subject(turn: Turn) -> Turn {
@@ -125,16 +123,11 @@ fn may_lack_its_move(candidate: tale.Tale) -> Bool {
 
 // This can't understand English, so a new tale of the kind still needs reading.
 test "in a street where nobody moves, no tale has a vendor change his pitch" {
-  landing = Street.new(1).receive(plumb(0, :roadway))
-  travelers = tale.all.filter(candidate => may_lack_its_move(candidate)).filter_map(candidate => {
-    var still = History.new()
-    fell = still.add(Entry { day: 44, event: :landed(landing), causes: [] })
-    id = still.add(Entry { day: 44, event: :turned(candidate.turn), causes: [fell] })
-    if travels_in(tell(Ledger.new(), still, id, candidate.turn)).is_empty() {
-      none
-    } else {
-      candidate.turn
-    }
+  turns =
+    tale.all.filter(candidate => may_lack_its_move(candidate)).map(candidate => candidate.turn)
+  travelers = turns.filter(turn => {
+    still = history_of([[], [0]], turn)
+    not travels_in(tell(Ledger.new(), still, 1, turn)).is_empty()
   })
 
   expect travelers == []

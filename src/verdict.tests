@@ -1,4 +1,5 @@
 // These tests work out the standings, the winner and what's owed to it afresh, from the history.
+import ./fixtures
 import ./history { EntryId }
 import ./reading { Book, between, each_plan, figures, rare_plans, read_book }
 import ./recount { descendants, ranking }
@@ -65,9 +66,8 @@ test "what we owe to the winner is all that follows from it, each with the lines
   expect between(book.verdict(), "To it we owe: ", " As a check") == lines.join(" ")
 }
 
-// Only about one seed in some hundred thousands gives this job.
 test "if nothing came of any rivet, the first to fall wins by seniority" {
-  book = read_book(Plan { seed: 377_437, floors: 10 })
+  book = read_book(fixtures.all_idle)
   expect book.history.entries.size == 5 and book.remarks.size == 5
   expect book.verdict().count(": 0, beginning with nothing.") == 5
   expect book.verdict().contains("is therefore, by seniority, {book.record(0).citations()[0]},")

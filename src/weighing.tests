@@ -1,3 +1,4 @@
+import ./fixtures
 import ./reading { read_book }
 import ./site { Plan }
 import ./tale { Turn }
@@ -46,6 +47,6 @@ test "the default job's counts are what its differences go without" {
 }
 
 test "if nothing came of any rivet, or none was dropped, any could have been spared" {
-  expect report(raise(Plan { seed: each(377_437, 9_518_168), floors: 10 }))
+  expect report(raise(each(fixtures.all_idle, fixtures.none_dropped)))
     == "{heading}Any of them could have been spared.\n"
 }
