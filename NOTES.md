@@ -31,65 +31,62 @@ None.
     did.
 
 ## Other rules
-- The tower has 48 floors unless asked otherwise, and may have from 10 to 102.
-- With no seed, it's job 208, in which the chestnut seller's story goes just as the spec tells it.
-  The story is owed only in that default job, with nothing supposed.
-- The nephew catches the next rivet that he can run to once he's posted, on the evening that the
-  stove is lit. In other jobs, a few may fall first. His catch still counts as a drop.
-- He's named best catcher twenty floors after the saucepan, or later if the ledger doesn't yet show
-  that he misses the smallest share.
-- A refused command writes no file, even one that's new and is named for both the text and the plate.
-- A folder that's named for both the text and the plate is a failed save (exit 1), and not a refusal.
+
+### The job and the street
 - A floor takes four working days, and the forge is hoisted every sixth floor.
 - Seconds of fall are measured to the street, even if the rivet lands on a roof. Time spent lying on
   a beam cools it, but isn't part of its fall.
-- "Nearest soul", and the audit's nearest miss, are measured from where a rivet first comes down to
-  the vendors, the keepers and the nephew. It may then bounce twenty feet, as into Mrs. Bassi's stove.
-- Every distance in the street is a straight line. The curb is 12 feet out from the house fronts, and
-  the road 30.
-- A rivet's "mark" is where it first came down, even if that was the river or a passing truck.
-- A meeting may say that one vendor is "now" next to another, whichever of the two moved.
+- Every distance in the street is a straight line. The curb is 12 feet out from the house fronts,
+  and the road 30.
+- Every drop has a mark and counts for `--near`, even one in the river, on a passing truck or in the
+  saucepan. It may bounce twenty feet from there, as into Mrs. Bassi's stove.
+- "Nearest soul", and the audit's nearest miss, are measured from the mark to the vendors, the
+  keepers and the nephew.
 - A tale happens at most once in a job, and at most one happens in an evening.
 - Two vendors meet, or a vendor and a shop, only once a move has brought them side by side for three
   days. That's owed to the moves that put them there. Those who start side by side have to be parted
   first, unless another tale leads to it. Shifting from one side to the other doesn't count.
+- The chestnut seller's story has to go just as the spec tells it only in the default job, with
+  nothing supposed. In others, a few rivets may fall before the one that the nephew catches.
+  - He's posted on the evening that the stove is lit, and catches the next rivet that he can run to.
+    It still counts as a drop.
+  - He's named best catcher twenty floors after that, or later if the ledger doesn't yet show that
+    he misses the smallest share.
+
+### The clerk's words
+- A meeting may say that one vendor is "now" next to another, whichever of the two moved.
+- No sentence ends in two periods: one that closes on "Co." or "p.m." gets no other.
+- The counts that he gives for his theories are true. What "chance would give" is his own rough
+  figure. A review counts the rivets since he framed the theory, and "the one before" the first of
+  those is the last that fell before he framed it.
 - The audit's second run catches its winner, as well as any named rivets, and lists the tales that
-  are lost. If none is, the clerk counts the winner's moves that are lost instead. A move isn't lost
-  if that vendor ever moves to that pitch.
+  are lost. If none is, he counts the winner's moves that are lost instead. A move isn't lost if
+  that vendor ever moves to that pitch.
   - If the winner is owed only moves, all are lost and no tale is, he says "We go without two
     moves.", or however many, and any gains are "instead".
-  - If it's owed nothing, he says "Nothing is lost.", and any gains are "besides".
+  - If it's owed nothing and no tale is lost, he says "Nothing is lost.", and any gains are
+    "besides".
   - If no rivet falls in the second run, he leaves out "Other rivets do what they can."
-- No sentence ends in two periods: one that closes on "Co." or "p.m." gets no other.
-- The counts that the clerk gives for his theories are true. What "chance would give" is his own
-  rough figure. A review counts the rivets since he framed the theory, and "the one before" the first
-  of those is the last that fell before he framed it.
 
 ### Supposed jobs
-- A rivet that's named by `--caught`, and would have fallen given the earlier catches, is a real
-  catch. It stays with its catcher, and is driven or rejected like any other. Any other named rivet
-  keeps its fate.
+- A catch is real if the named rivet would have fallen, given the earlier catches. It's then driven
+  or rejected like any other.
 - The book's title and the plate's caption say that it's a supposition, even if no catch is real.
-- The clerk notes a real catch where the fall would have been, under its date, with the rivet, the
-  time and the catcher. That's no event, and nothing is charged to it. So an evening's tale that
-  comes straight after the note names its own rivet.
-- THE DIFFERENCE follows "The street" in a supposed audit, and compares that job with the true one.
-  It gives each named rivet by number, as "caught after all" or "would not have fallen anyway", and
-  both counts of drops. Then it has four lists, and leaves out any that's empty. If all are, "It
-  comes to much the same thing."
+- The clerk's note of a real catch stands under its date, with the rivet, the time and the catcher.
+  That's no event, and nothing is charged to it. So an evening's tale that comes straight after the
+  note names its own rivet.
+- THE DIFFERENCE follows "The street" in a supposed audit. It gives each named rivet by number, as
+  "caught after all" or "would not have fallen anyway", and both counts of drops. Then it has four
+  lists, and leaves out any that's empty. If all are, "It comes to much the same thing."
   - The tales that only the true job has, with their dates, in its order.
   - The same for the supposed job.
-  - The tales in both that shift by seven calendar days or more, in the supposed job's order.
+  - The tales in both whose dates differ by seven calendar days or more, in the supposed job's
+    order.
   - The vendors who end at another pitch or premises, in the closing survey's order and words.
-- `--weigh` counts, for each dropped rivet, the tales that would never happen were it caught too.
-  It prints the five largest counts, the earlier rivet first on a tie, and none of zero. If none is
-  left, or nothing was dropped, it says under its heading "Any of them could have been spared."
-  With `--caught`, it weighs the supposed job's drops against the supposed job.
 
-### A keeper's nearest misses
-- `--near` takes one of the twelve names under KEPT BY in the opening survey, exactly as it's printed
-  there. Any other name is refused with a list of the twelve.
-- It lists the three dropped rivets that came nearest to him, or as many as fell. If none did, it
-  says under its heading "Nothing fell." Every drop counts, even one in the river or the saucepan.
-- The distance is from the middle of his house front to the rivet's mark, in whole feet, rounded down.
-  If that's under four feet he has stepped clear, and the rivet is shown and ranked at four.
+### The command
+- With nothing to list, `--weigh` says under its heading "Any of them could have been spared.", and
+  `--near` says "Nothing fell."
+- When `--near` refuses a name, it lists the twelve keepers.
+- A folder that's named for both the text and the plate is a failed save (exit 1), and not a
+  refusal.
